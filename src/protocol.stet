@@ -1,0 +1,34 @@
+// The lines that go each way, each of which is one JSON object. README.md describes them.
+import json { Json }
+import ./records { FamilyName, Record, RecordNumber }
+import ./state { Refusal }
+
+pub type Request =
+  | record(Record)
+  | malformed(error: Text)  // It's a JSON object, but isn't a valid record.
+  | foreign                 // The client may be speaking some other protocol.
+
+pub type Reply = saved(Saved) | refused(Refused) | malformed(Malformed) | closing(Closing)
+
+pub Reply is Json { tag = :member("status") }
+
+pub data Saved { family: FamilyName, number: RecordNumber }
+pub data Refused { family: FamilyName, number: RecordNumber, reason: Refusal }
+pub data Malformed { input_line: Int, error: Text }
+pub data Closing { reason: ClosingReason }
+
+pub type ClosingReason = not_json | line_too_long | idle | busy | store_down | shutdown
+
+pub fn parse(line: [u8]) -> Request {
+  if not line.trim_start().starts_with("\{") { return :foreign }
+  record = json.decode<Record>(line) catch e { return :malformed("{e}") }
+  :record(record)
+}
+
+pub fn Reply.line(self) -> Text { "{json.encode(self)}\n" }
+
+pub fn refused(record: Record, reason: Refusal) -> Reply {
+  :refused(Refused { family: record.family, number: record.number, reason })
+}
+
+pub fn closing(reason: ClosingReason) -> Reply { :closing(Closing { reason }) }
