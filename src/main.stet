@@ -1,4 +1,4 @@
-// pricing --listen HOST:PORT [--data DIR]
+// pricing --listen HOST:PORT --plan FILE [--data DIR]
 //
 // A server that prices phone call records. README.md describes its protocol.
 import cli
@@ -8,21 +8,23 @@ import tasks
 import server/listener
 import server/saved_state
 import server/saved_state_disk
+import ./plan { Plan, load }
 import ./state { database }
 import ./talk
 
 data Options is cli.Cli {
   listen: net.Address,  // where clients connect
+  plan: cli.File,       // the prices and the families, as JSON
   data: cli.File?,      // the folder that holds the records (data by default)
 }
 
-fn serve(address: net.Address) {
+fn serve(address: net.Address, plan: Plan) {
   has_listened = listener.serve(
     address.host,
     address.port,
     talk.options,
     port => Console.line("listening on {address.line_with_port(port)}"),
-    connection => talk.handle_connection(edit connection),
+    connection => talk.handle_connection(edit connection, plan),
     talk.send_goodbye,
   )
   if not has_listened { tasks.quit(1) }
@@ -33,8 +35,9 @@ fn serve(address: net.Address) {
 fn main() {
   system.private_file_modes()  // This machine's other users mustn't see who called whom.
   options = cli.read<Options>("pricing")
+  plan = load(options.plan.path())
   data: Path = options.data?.path() else "data"
   with saved_state.Store = saved_state_disk.open_in(database, data) {
-    database.upkeep().run(() => serve(options.listen))
+    database.upkeep().run(() => serve(options.listen, plan))
   }
 }

@@ -1,23 +1,28 @@
 // These tests run the real main on a simulated network, disk and clock.
 import json
-import server/scenarios { power_loss, set_disk_fault, start, write_bytes }
+import server/scenarios { power_loss, run_command, set_disk_fault, start, write_bytes, write_file }
+import ./helpers { landline, plan_json, record }
+import ./records { CallSeconds, FamilyName, PhoneNumber, RecordNumber }
 
 with scenarios
 
 fn with_server(scenario: fn()) {
-  scenarios.run(main, settings: ["--listen", "127.0.0.1:8090"], scenario)
+  scenarios.run(
+    main,
+    settings: ["--listen", "127.0.0.1:8090", "--plan", "plan.json"],
+    files: [("plan.json", plan_json)],
+    scenario,
+  )
 }
 
 // The line for an off-peak call.
-fn call(family: Str, number: Int, seconds: Int, dialed: Str = "442079460000") -> Text {
-  record = json.object()
-    .put("family", family)
-    .put("number", number)
-    .put("line", if family == "smith" { "447700900001" } else { "447700900003" })
-    .put("dialed", dialed)
-    .put("start", "2027-01-09T12:00:00Z")
-    .put("seconds", seconds)
-  "{record.finish()}\n"
+fn call(
+  family: FamilyName,
+  number: RecordNumber,
+  seconds: CallSeconds,
+  dialed: PhoneNumber = landline,
+) -> Text {
+  "{json.encode(record(family, number, seconds, dialed))}\n"
 }
 
 // Sends text on the named connection, which stays open, and returns what arrives within a second.
@@ -30,31 +35,59 @@ fn talk(connection: Str, text: Str) -> List<Text> { send(connection, text).lines
 
 fn summary(line: Str) -> Text {
   reply = json.parse(line) catch _ { return "not JSON: {line}" }
-  ["status", "family", "number", "input_line", "reason"]
+  ["status", "family", "number", "input_line", "reason", "charge"]
     .map(name => reply.at(name).json().trim_chars("\"") + "")
     .filter(word => word != "" and word != "null")
     .join(" ")
 }
 
-test "a record that's sent again gets its first answer, even after a power failure" {
+test "a record that's sent again gets its first answer, even after a power failure and new prices" {
   with_server(() => {
     first = send("a", call("smith", 1, 60))
-    expect summary(first) == "saved smith 1"
+    expect summary(first) == "priced smith 1 0.0300"
     expect send("a", call("smith", 1, 60)) == first
 
     power_loss()
+    write_file("plan.json", plan_json.replace("0.03", "0.09"))
     start([])
     expect talk("b", call("smith", 1, 61)) == ["refused smith 1 conflict"]
     expect send("b", call("smith", 1, 60)) == first
+    expect talk("b", call("smith", 2, 60)) == ["priced smith 2 0.0900"]
+  })
+}
+
+test "a call to a number that no prefix matches is unrated" {
+  with_server(() => {
+    expect talk("a", call("smith", 1, 60, "999")) == ["unrated smith 1"]
+  })
+}
+
+test "a record that's refused doesn't use up its number" {
+  with_server(() => {
+    expect talk("a", call("brown", 1, 60)) == ["refused brown 1 unknown_family"]
+    expect talk("a", call("smith", 1, 60).replace("smith", "jones"))
+      == ["refused jones 1 unknown_line"]
+    expect talk("a", call("jones", 1, 60)) == ["priced jones 1 0.0300"]
+  })
+}
+
+test "the server doesn't start with a bad plan" {
+  scenarios.run(main, autostart: false, () => {
+    write_file("plan.json", plan_json.replace("0.03", "-0.03"))
+    ended = run_command("--listen 127.0.0.1:8090 --plan plan.json")
+    expect ended.exit_code == 2
+    expect ended.stderr == "error: \"plan.json\":5: rate must be 0 to 1000000\n"
   })
 }
 
 test "a malformed record is told why, and the records after it go on" {
   with_server(() => {
-    replies = send("a", call("smith", 1, -1) + call("smith", 1, 60)).lines().map(line => line + "")
+    replies = send("a", call("smith", 1, 77).replace(":77}", ":-1}") + call("smith", 1, 60))
+      .lines()
+      .map(line => line + "")
     expect replies[0]
       == `{"status":"malformed","input_line":1,"error":"\"seconds\": must be 0 to 604800"}`
-    expect replies[1..].map(reply => summary(reply)) == ["saved smith 1"]
+    expect replies[1..].map(reply => summary(reply)) == ["priced smith 1 0.0300"]
   })
 }
 
@@ -63,7 +96,7 @@ test "a line that isn't JSON closes the connection, and the lines after it aren'
     reply = write_bytes("stranger", "HELLO\n" + call("smith", 1, 60), 1s)
     expect summary(reply.bytes().utf8_lossy()) == "closing not_json"
     expect reply.is_closed()
-    expect talk("a", call("smith", 1, 5)) == ["saved smith 1"]
+    expect talk("a", call("smith", 1, 5)) == ["priced smith 1 0.0150"]
   })
 }
 
@@ -79,6 +112,6 @@ test "a record that can't be saved gets no answer" {
     expect talk("a", call("smith", 1, 60)) == ["closing store_down"]
 
     set_disk_fault(:ok)
-    expect talk("b", call("smith", 1, 5)) == ["saved smith 1"]
+    expect talk("b", call("smith", 1, 5)) == ["priced smith 1 0.0150"]
   })
 }

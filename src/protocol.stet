@@ -1,18 +1,26 @@
 // The lines that go each way, each of which is one JSON object. README.md describes them.
+import format
 import json { Json }
+import ./pricing { Bill }
 import ./records { FamilyName, Record, RecordNumber }
-import ./state { Refusal }
+import ./state { Answer, Refusal }
 
 pub type Request =
   | record(Record)
   | malformed(error: Text)  // It's a JSON object, but isn't a valid record.
   | foreign                 // The client may be speaking some other protocol.
 
-pub type Reply = saved(Saved) | refused(Refused) | malformed(Malformed) | closing(Closing)
+pub type Reply =
+  | priced(Priced)
+  | unrated(Unrated)
+  | refused(Refused)
+  | malformed(Malformed)
+  | closing(Closing)
 
 pub Reply is Json { tag = :member("status") }
 
-pub data Saved { family: FamilyName, number: RecordNumber }
+pub data Priced { family: FamilyName, number: RecordNumber, bill: format.Flat<Bill> }
+pub data Unrated { family: FamilyName, number: RecordNumber }
 pub data Refused { family: FamilyName, number: RecordNumber, reason: Refusal }
 pub data Malformed { input_line: Int, error: Text }
 pub data Closing { reason: ClosingReason }
@@ -26,6 +34,12 @@ pub fn parse(line: [u8]) -> Request {
 }
 
 pub fn Reply.line(self) -> Text { "{json.encode(self)}\n" }
+
+pub fn answered(answer: Answer) -> Reply {
+  (family, number) = answer.record.id()
+  bill = answer.bill else return :unrated(Unrated { family, number })
+  :priced(Priced { family, number, bill: format.Flat { value: bill } })
+}
 
 pub fn refused(record: Record, reason: Refusal) -> Reply {
   :refused(Refused { family: record.family, number: record.number, reason })

@@ -1,17 +1,23 @@
 // The saved records, and the rules that every change to them has to follow.
 import server/saved_state
 import server/store
+import ./plan { Plan }
+import ./pricing { Bill }
 import ./records { Record, RecordId }
+import ./tariff
 
 pub type State {
   // This only grows, so it's on disk.
   answers: store.Table<RecordId, Answer, store.OnDisk> = store.Table(),
 }
 
-pub data Answer { record: Record }
+// There's no bill if no prefix matched the number that was dialed.
+pub data Answer { record: Record, bill: Bill? }
 
 pub type Refusal =
-  | conflict  // A different record already has this family and number.
+  | conflict        // A different record already has this family and number.
+  | unknown_family  // The plan has no such family.
+  | unknown_line    // The line isn't one of that family's.
 
 pub State is store.Tables
 
@@ -26,11 +32,18 @@ pub State is saved_state.Stored {
 }
 
 // Takes a record in, unless it's here already. Returns the reason if it's refused.
-pub fn State.submit(edit self, record: Record) -> Refusal? {
+pub fn State.submit(edit self, plan: Plan, record: Record) -> Refusal? {
   if @answers.get(record.id()) is some(answer) {
     return if answer.record == record { none } else { :conflict }
   }
 
-  @answers.insert(record.id(), Answer { record })
+  family = plan.families.get(record.family) else return :unknown_family
+  if not family.lines.has(record.line) { return :unknown_line }
+
+  bill = tariff.find_destination(plan.tariff, record.dialed)
+    .map(destination => pricing.price(destination, record.seconds))
+  @answers.insert(record.id(), Answer { record, bill })
   none
 }
+
+pub fn State.answer(self, id: RecordId) -> Answer? { @answers.get(id) }

@@ -3,7 +3,9 @@ import error
 import net
 import server/listener
 import server/rules
-import ./protocol { ClosingReason, Malformed, Reply, Saved }
+import server/store
+import ./plan { Plan }
+import ./protocol { ClosingReason, Malformed, Reply }
 import ./records { Record }
 import ./state { database }
 
@@ -16,8 +18,8 @@ pub const options: listener.Options = listener.Options {
   files_per_connection: 0,
 }
 
-pub fn handle_connection(edit connection: listener.Connection) {
-  reason = serve_records(edit connection) catch error.Error(failure) {
+pub fn handle_connection(edit connection: listener.Connection, plan: Plan) {
+  reason = serve_records(edit connection, plan) catch error.Error(failure) {
     Log.line("the store failed: {failure}")
     ClosingReason.store_down
   }
@@ -25,14 +27,14 @@ pub fn handle_connection(edit connection: listener.Connection) {
   connection.send(protocol.closing(reason).line())
 }
 
-fn serve_records(edit connection: listener.Connection) -> ClosingReason {
+fn serve_records(edit connection: listener.Connection, plan: Plan) -> ClosingReason {
   var input_line = 0
   loop {
     connection.mark_idle()  // A shutdown doesn't wait for a connection that is between requests.
     line = connection.read_line(max_line_size)
     input_line += 1
     reply: Reply = match protocol.parse(line) {
-      :record(record) => submit(record)
+      :record(record) => submit(plan, record)
       :malformed(problem) => :malformed(Malformed { input_line, error: problem })
       :foreign => return :not_json
     }
@@ -41,11 +43,12 @@ fn serve_records(edit connection: listener.Connection) -> ClosingReason {
   }
 }
 
-fn submit(record: Record) -> Reply {
-  match database.change(rules.no_caller(), (state, _) => state.submit(record)) {
-    some(reason) => protocol.refused(record, reason)
-    none => :saved(Saved { family: record.family, number: record.number })
-  }
+fn submit(plan: Plan, record: Record) -> Reply {
+  refusal = database.change(rules.no_caller(), (state, _) => state.submit(plan, record))
+  if refusal is some(reason) { return protocol.refused(record, reason) }
+
+  answer = store.read_state(database.state(), state => state.answer(record.id()))
+  protocol.answered(answer else panic("a record that wasn't refused has an answer"))
 }
 
 // The listener calls this whenever a connection ends, unless handle_connection returned normally.

@@ -1,0 +1,13 @@
+import ./helpers { plan_from, plan_json }
+
+// Returns what's wrong with the sample plan after an edit.
+fn problem(original: Str, replacement: Str) -> Text {
+  _ = plan_from(plan_json.replace(original, replacement)) catch e { return "{e}" }
+  "nothing"
+}
+
+test "a prefix, a family or a line can't be listed twice" {
+  expect problem(`"449"`, `"447"`) == `destinations: the prefix 447 is listed twice`
+  expect problem("jones", "smith") == `families: the name smith is listed twice`
+  expect problem("900003", "900001") == `families: the line 447700900001 is listed twice`
+}
