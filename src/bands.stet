@@ -1,0 +1,84 @@
+// Splits a call where the peak hours begin and end.
+import zone { Zone }
+import ./records { CallSeconds }
+
+const day_seconds = 24 * 60 * 60
+
+pub type Band = peak | off_peak
+pub type Weekday = mon | tue | wed | thu | fri | sat | sun
+
+// What a local clock shows, in seconds since 1970. The range takes in every year of the calendar.
+type LocalSeconds = Int where -(1 << 40) <= it <= 1 << 40
+
+// On each of `days`, peak hours include `from` but not `until`. Both are seconds after midnight, by
+// the local clock.
+pub data PeakHours { days: List<Weekday>, from: Int, until: Int }
+  where 0 <= from < until <= day_seconds
+
+pub data Schedule { zone: Zone, peak: PeakHours }
+
+// A part of a call that's all in one band. It begins `offset` seconds into the call.
+pub data Span { offset: CallSeconds, seconds: CallSeconds, band: Band }
+
+// Whether each span begins where the one before it ends, and together they last `seconds`.
+pub spec fn covers(spans: [Span], seconds: Int) -> Bool {
+  spans.sum(span => span.seconds) == seconds
+    and (every span in spans { span.seconds > 0 })
+    and every i in 0..spans.size { spans[i].offset == spans[..i].sum(span => span.seconds) }
+}
+
+// `start` is in seconds since 1970.
+pub fn Schedule.split(self, start: Int, seconds: CallSeconds) -> List<Span> {
+  claim covers(result, seconds)
+
+  var spans = List<Span>(), offset = 0
+  while offset < seconds {
+    invariant offset <= seconds and covers(spans, offset)
+
+    (band, lasts) = @band_from(start + offset)
+    length = min(lasts, seconds - offset)
+    if edit spans.last() is some(last) and last.band == band {
+      last.seconds += length
+    } else {
+      spans.push(Span { offset, seconds: length, band })
+    }
+
+    offset += length
+  }
+
+  spans
+}
+
+// Returns the band at a time, and a number of seconds for which it's sure to last.
+fn Schedule.band_from(self, unix_seconds: Int) -> (Band, Int) {
+  claim result.1 > 0
+
+  moment = Moment.from_seconds(unix_seconds)
+  local = unix_seconds + @zone.offset_at(moment).seconds
+  var lasts = @peak.seconds_to_edge(local)
+
+  // When the clocks change, they may jump over an edge, or back across one.
+  if @zone.next_change(moment) is some(change) {
+    to_change = change.seconds() - unix_seconds
+    if to_change <= 0 { panic("a zone's next change is on a later second") }
+    lasts = min(lasts, to_change)
+  }
+
+  (@peak.band_at(local), lasts)
+}
+
+fn PeakHours.band_at(self, local: Int) -> Band {
+  weekday = Weekday.all[(local.floor_div(day_seconds) + 3).floor_mod(7)]  // Day 0 was a Thursday.
+  is_peak = @days.has(weekday) and @from <= local.floor_mod(day_seconds) < @until
+  if is_peak { :peak } else { :off_peak }
+}
+
+// Returns how long it is until the local clock next shows `from`, `until` or midnight.
+fn PeakHours.seconds_to_edge(self, local: LocalSeconds) -> Int {
+  claim result > 0
+  claim every later in 0..result { @band_at(local + later) == @band_at(local) }
+
+  now = local.floor_mod(day_seconds)
+  edge = if now < @from { @from } else if now < @until { @until } else { day_seconds }
+  edge - now
+}
