@@ -2,7 +2,7 @@
 import zone { Zone }
 import ./records { CallSeconds }
 
-const day_seconds = 24 * 60 * 60
+pub const day_seconds = 24 * 60 * 60
 
 pub type Band = peak | off_peak
 pub type Weekday = mon | tue | wed | thu | fri | sat | sun

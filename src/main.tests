@@ -56,6 +56,20 @@ test "a record that's sent again gets its first answer, even after a power failu
   })
 }
 
+test "a reply itemizes the charge" {
+  with_server(() => {
+    evening = record("smith", 1, 95, start: "2027-01-08T17:59:00Z")
+    expect send("a", "{json.encode(evening)}\n")
+      == `{"status":"priced","family":"smith","number":1,"prefix":"44","destination":"UK landline",`
+        + `"billed_seconds":96,"charge":0.0780,"items":[`
+        + `{"offset":0,"band":"peak","seconds":60,"rounding_seconds":0,`
+        + `"rate":0.0600,"charge":0.0600},`
+        + `{"offset":60,"band":"off_peak","seconds":35,"rounding_seconds":1,`
+        + `"rate":0.0300,"charge":0.0180}]}`
+        + "\n"
+  })
+}
+
 test "a call to a number that no prefix matches is unrated" {
   with_server(() => {
     expect talk("a", call("smith", 1, 60, "999")) == ["unrated smith 1"]
@@ -76,7 +90,7 @@ test "the server doesn't start with a bad plan" {
     write_file("plan.json", plan_json.replace("0.03", "-0.03"))
     ended = run_command("--listen 127.0.0.1:8090 --plan plan.json")
     expect ended.exit_code == 2
-    expect ended.stderr == "error: \"plan.json\":5: rate must be 0 to 1000000\n"
+    expect ended.stderr == "error: \"plan.json\":7: off_peak_rate must be 0 to 1000000\n"
   })
 }
 

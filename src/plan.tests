@@ -11,3 +11,12 @@ test "a prefix, a family or a line can't be listed twice" {
   expect problem("jones", "smith") == `families: the name smith is listed twice`
   expect problem("900003", "900001") == `families: the line 447700900001 is listed twice`
 }
+
+test "the time zone has to exist" {
+  expect problem("London", "Atlantis") == `time_zone: there's no zone called Europe/Atlantis`
+}
+
+test "peak hours end after they begin, and at midnight at the latest" {
+  expect problem("18:00", "08:00") == "peak: `until` must be later in the day than `from`"
+  expect plan_from(plan_json.replace("18:00", "00:00")).schedule.peak.until == 86_400
+}

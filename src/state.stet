@@ -41,7 +41,7 @@ pub fn State.submit(edit self, plan: Plan, record: Record) -> Refusal? {
   if not family.lines.has(record.line) { return :unknown_line }
 
   bill = tariff.find_destination(plan.tariff, record.dialed)
-    .map(destination => pricing.price(destination, record.seconds))
+    .map(destination => pricing.price(plan.schedule, destination, record))
   @answers.insert(record.id(), Answer { record, bill })
   none
 }

@@ -1,5 +1,6 @@
 // What each destination costs, and how a call's length is rounded up for billing.
 import json { Json }
+import ./bands { Band }
 import ./records { CallSeconds, PhoneNumber }
 
 pub type Money = Decimal(4)
@@ -9,7 +10,20 @@ pub type Increment = Int where 1 <= it <= 3_600   // In seconds.
 // A call is billed for one `first` increment, and then for as many `next` ones as it reaches into.
 pub data Increments is Json { first: Increment, next: Increment }
 
-pub data Destination is Json { prefix: PhoneNumber, name: Text, rate: Rate, increments: Increments }
+pub data Destination is Json {
+  prefix: PhoneNumber,
+  name: Text,
+  peak_rate: Rate,
+  off_peak_rate: Rate,
+  increments: Increments,
+}
+
+pub fn Destination.rate(self, band: Band) -> Rate {
+  match band {
+    :peak => @peak_rate
+    :off_peak => @off_peak_rate
+  }
+}
 
 // The destinations, by their prefixes.
 pub type Tariff = Map<List<u8>, Destination>

@@ -6,7 +6,8 @@ fn tariff_of(prefixes: [PhoneNumber]) -> Tariff {
       Destination {
         prefix,
         name: "somewhere",
-        rate: 0.1,
+        peak_rate: 0.1,
+        off_peak_rate: 0.1,
         increments: Increments { first: 1, next: 1 },
       },
     ),
