@@ -1,4 +1,5 @@
 // Splits a call where the peak hours begin and end.
+import time
 import zone { Zone }
 import ./records { CallSeconds }
 
@@ -25,6 +26,10 @@ pub spec fn covers(spans: [Span], seconds: Int) -> Bool {
   spans.sum(span => span.seconds) == seconds
     and (every span in spans { span.seconds > 0 })
     and every i in 0..spans.size { spans[i].offset == spans[..i].sum(span => span.seconds) }
+}
+
+pub fn Schedule.month_at(self, moment: Moment) -> time.YearMonth {
+  @zone.to_local(moment).date.year_month()
 }
 
 // `start` is in seconds since 1970.

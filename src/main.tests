@@ -44,7 +44,7 @@ fn summary(line: Str) -> Text {
 test "a record that's sent again gets its first answer, even after a power failure and new prices" {
   with_server(() => {
     first = send("a", call("smith", 1, 60))
-    expect summary(first) == "priced smith 1 0.0300"
+    expect summary(first) == "priced smith 1 0.0000"
     expect send("a", call("smith", 1, 60)) == first
 
     power_loss()
@@ -52,20 +52,23 @@ test "a record that's sent again gets its first answer, even after a power failu
     start([])
     expect talk("b", call("smith", 1, 61)) == ["refused smith 1 conflict"]
     expect send("b", call("smith", 1, 60)) == first
-    expect talk("b", call("smith", 2, 60)) == ["priced smith 2 0.0900"]
+
+    // Just one of the two included minutes has been used.
+    expect talk("b", call("smith", 2, 120)) == ["priced smith 2 0.0900"]
   })
 }
 
 test "a reply itemizes the charge" {
   with_server(() => {
-    evening = record("smith", 1, 95, start: "2027-01-08T17:59:00Z")
+    evening = record("smith", 1, 155, start: "2027-01-08T17:59:00Z")
     expect send("a", "{json.encode(evening)}\n")
-      == `{"status":"priced","family":"smith","number":1,"prefix":"44","destination":"UK landline",`
-        + `"billed_seconds":96,"charge":0.0780,"items":[`
+      == `{"status":"priced","family":"smith","number":1,"month":"2027-01",`
+        + `"prefix":"44","destination":"UK landline","billed_seconds":156,`
+        + `"included_seconds":120,"allowance_left":0,"charge":0.0180,"items":[`
         + `{"offset":0,"band":"peak","seconds":60,"rounding_seconds":0,`
-        + `"rate":0.0600,"charge":0.0600},`
-        + `{"offset":60,"band":"off_peak","seconds":35,"rounding_seconds":1,`
-        + `"rate":0.0300,"charge":0.0180}]}`
+        + `"included_seconds":60,"rate":0.0600,"charge":0.0000},`
+        + `{"offset":60,"band":"off_peak","seconds":95,"rounding_seconds":1,`
+        + `"included_seconds":60,"rate":0.0300,"charge":0.0180}]}`
         + "\n"
   })
 }
@@ -96,21 +99,21 @@ test "the server doesn't start with a bad plan" {
 
 test "a malformed record is told why, and the records after it go on" {
   with_server(() => {
-    replies = send("a", call("smith", 1, 77).replace(":77}", ":-1}") + call("smith", 1, 60))
+    replies = send("a", call("jones", 1, 77).replace(":77}", ":-1}") + call("jones", 1, 60))
       .lines()
       .map(line => line + "")
     expect replies[0]
       == `{"status":"malformed","input_line":1,"error":"\"seconds\": must be 0 to 604800"}`
-    expect replies[1..].map(reply => summary(reply)) == ["priced smith 1 0.0300"]
+    expect replies[1..].map(reply => summary(reply)) == ["priced jones 1 0.0300"]
   })
 }
 
 test "a line that isn't JSON closes the connection, and the lines after it aren't read" {
   with_server(() => {
-    reply = write_bytes("stranger", "HELLO\n" + call("smith", 1, 60), 1s)
+    reply = write_bytes("stranger", "HELLO\n" + call("jones", 1, 60), 1s)
     expect summary(reply.bytes().utf8_lossy()) == "closing not_json"
     expect reply.is_closed()
-    expect talk("a", call("smith", 1, 5)) == ["priced smith 1 0.0150"]
+    expect talk("a", call("jones", 1, 5)) == ["priced jones 1 0.0150"]
   })
 }
 
@@ -123,9 +126,9 @@ test "a line that's too long closes the connection" {
 test "a record that can't be saved gets no answer" {
   with_server(() => {
     set_disk_fault(:full)
-    expect talk("a", call("smith", 1, 60)) == ["closing store_down"]
+    expect talk("a", call("jones", 1, 60)) == ["closing store_down"]
 
     set_disk_fault(:ok)
-    expect talk("b", call("smith", 1, 5)) == ["priced smith 1 0.0150"]
+    expect talk("b", call("jones", 1, 5)) == ["priced jones 1 0.0150"]
   })
 }

@@ -7,7 +7,10 @@ import ./bands { PeakHours, Schedule, Weekday, day_seconds }
 import ./records { FamilyName, PhoneNumber }
 import ./tariff { Destination, Tariff }
 
-pub data Family is Json { name: FamilyName, lines: List<PhoneNumber> }
+pub type Minutes = Int where 0 <= it <= 1_000_000_000
+
+// The lines share `included_minutes` in each calendar month.
+pub data Family is Json { name: FamilyName, included_minutes: Minutes, lines: List<PhoneNumber> }
 
 pub data Plan { schedule: Schedule, tariff: Tariff, families: Map<Text, Family> }
 

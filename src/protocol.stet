@@ -1,6 +1,7 @@
 // The lines that go each way, each of which is one JSON object. README.md describes them.
 import format
 import json { Json }
+import time
 import ./pricing { Bill }
 import ./records { FamilyName, Record, RecordNumber }
 import ./state { Answer, Refusal }
@@ -19,7 +20,13 @@ pub type Reply =
 
 pub Reply is Json { tag = :member("status") }
 
-pub data Priced { family: FamilyName, number: RecordNumber, bill: format.Flat<Bill> }
+pub data Priced {
+  family: FamilyName,
+  number: RecordNumber,
+  month: time.YearMonth,
+  bill: format.Flat<Bill>,
+}
+
 pub data Unrated { family: FamilyName, number: RecordNumber }
 pub data Refused { family: FamilyName, number: RecordNumber, reason: Refusal }
 pub data Malformed { input_line: Int, error: Text }
@@ -38,7 +45,7 @@ pub fn Reply.line(self) -> Text { "{json.encode(self)}\n" }
 pub fn answered(answer: Answer) -> Reply {
   (family, number) = answer.record.id()
   bill = answer.bill else return :unrated(Unrated { family, number })
-  :priced(Priced { family, number, bill: format.Flat { value: bill } })
+  :priced(Priced { family, number, month: answer.month, bill: format.Flat { value: bill } })
 }
 
 pub fn refused(record: Record, reason: Refusal) -> Reply {

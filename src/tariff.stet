@@ -16,6 +16,7 @@ pub data Destination is Json {
   peak_rate: Rate,
   off_peak_rate: Rate,
   increments: Increments,
+  is_included: Bool = false,  // Whether a call here may use included minutes.
 }
 
 pub fn Destination.rate(self, band: Band) -> Rate {

@@ -1,0 +1,54 @@
+import ./helpers { plan_from, plan_json, record, sample_plan }
+
+// Submits a record that can be priced at once, and returns the included seconds on its bill.
+fn included(edit state: State, plan: Plan, call: Record) -> Size {
+  expect state.submit(plan, call) is none
+  (state.answer(call.id()) else panic("it wasn't priced")).included_seconds()
+}
+
+test "a family's lines share its minutes, and other families don't" {
+  plan = plan_from(plan_json.replace(`minutes": 0`, `minutes": 1`))
+  var state = State {}
+  expect included(edit state, plan, record("smith", 1, 90)) == 90
+  expect included(edit state, plan, record("jones", 1, 90)) == 60
+  expect included(edit state, plan, Record { ..record("smith", 2, 90), line: "447700900002" }) == 30
+  expect included(edit state, plan, record("smith", 3, 90)) == 0
+}
+
+test "a call draws on the month in which it began, by the local clock" {
+  plan = sample_plan()
+  var state = State {}
+  expect included(edit state, plan, record("smith", 1, 90, start: "2027-06-30T22:59:59Z")) == 90
+  expect included(edit state, plan, record("smith", 2, 600, start: "2027-06-30T23:00:00Z")) == 120
+  expect included(edit state, plan, record("smith", 3, 600, start: "2027-06-01T12:00:00Z")) == 30
+  expect included(edit state, plan, record("smith", 4, 600, start: "2028-06-01T12:00:00Z")) == 120
+}
+
+test "an allowance that's cut to less than what was used has nothing left" {
+  var state = State {}
+  expect included(edit state, sample_plan(), record("smith", 1, 90)) == 90
+  smaller = plan_from(plan_json.replace(`minutes": 2`, `minutes": 1`))
+  expect included(edit state, smaller, record("smith", 2, 90)) == 0
+}
+
+// Returns whether the rules allow this edit, after the Smiths' first call.
+fn is_allowed(make_edit: fn(edit State)) -> Bool {
+  var before = State {}
+  _ = before.submit(sample_plan(), record("smith", 1, 60))
+
+  var after = copy before, tx = saved_state.fake_tx("", Moment.epoch())
+  make_edit(edit after)
+  saved_state.run_rules(before, after, edit tx)
+  tx.broken_rule is none
+}
+
+const january = time.YearMonth { year: 2027, month: 1 }
+
+test "the rules refuse to change an answer, or to use minutes without a bill" {
+  expect is_allowed(state => { _ = state.submit(sample_plan(), record("smith", 2, 60)) })
+  expect not is_allowed(state => {
+    _ = state.answers.update(("smith", 1), answer => { answer.record.seconds = 59 })
+  })
+
+  expect not is_allowed(state => state.usage.put(("smith", january), Usage { seconds: 61 }))
+}
