@@ -35,7 +35,7 @@ fn talk(connection: Str, text: Str) -> List<Text> { send(connection, text).lines
 
 fn summary(line: Str) -> Text {
   reply = json.parse(line) catch _ { return "not JSON: {line}" }
-  ["status", "family", "number", "input_line", "reason", "charge"]
+  ["status", "family", "number", "input_line", "missing", "reason", "charge"]
     .map(name => reply.at(name).json().trim_chars("\"") + "")
     .filter(word => word != "" and word != "null")
     .join(" ")
@@ -73,9 +73,23 @@ test "a reply itemizes the charge" {
   })
 }
 
-test "a call to a number that no prefix matches is unrated" {
+test "a record waits for a gap in its family, even across a power failure, while others overtake it" {
   with_server(() => {
-    expect talk("a", call("smith", 1, 60, "999")) == ["unrated smith 1"]
+    expect talk("a", call("smith", 2, 90) + call("jones", 1, 60))
+      == ["waiting smith 2 1", "priced jones 1 0.0300"]
+
+    power_loss()
+    start([])
+    expect talk("b", call("smith", 1, 90)) == ["priced smith 1 0.0000"]
+    expect talk("b", call("smith", 3, 90)) == ["priced smith 3 0.0450"]
+    expect talk("b", call("smith", 2, 90)) == ["priced smith 2 0.0300"]
+  })
+}
+
+test "a call to a number that no prefix matches is unrated, and takes its turn" {
+  with_server(() => {
+    expect talk("a", call("smith", 1, 60, "999") + call("smith", 2, 120))
+      == ["unrated smith 1", "priced smith 2 0.0000"]
   })
 }
 

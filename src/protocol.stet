@@ -3,7 +3,7 @@ import format
 import json { Json }
 import time
 import ./pricing { Bill }
-import ./records { FamilyName, Record, RecordNumber }
+import ./records { FamilyName, Record, RecordId, RecordNumber }
 import ./state { Answer, Refusal }
 
 pub type Request =
@@ -14,6 +14,7 @@ pub type Request =
 pub type Reply =
   | priced(Priced)
   | unrated(Unrated)
+  | waiting(Waiting)
   | refused(Refused)
   | malformed(Malformed)
   | closing(Closing)
@@ -28,6 +29,7 @@ pub data Priced {
 }
 
 pub data Unrated { family: FamilyName, number: RecordNumber }
+pub data Waiting { family: FamilyName, number: RecordNumber, missing: RecordNumber }
 pub data Refused { family: FamilyName, number: RecordNumber, reason: Refusal }
 pub data Malformed { input_line: Int, error: Text }
 pub data Closing { reason: ClosingReason }
@@ -36,6 +38,8 @@ pub type ClosingReason = not_json | line_too_long | idle | busy | store_down | s
 
 pub fn parse(line: [u8]) -> Request {
   if not line.trim_start().starts_with("\{") { return :foreign }
+
+  // allow(mass-assignment): every field of a record is the sender's to set.
   record = json.decode<Record>(line) catch e { return :malformed("{e}") }
   :record(record)
 }
@@ -46,6 +50,10 @@ pub fn answered(answer: Answer) -> Reply {
   (family, number) = answer.record.id()
   bill = answer.bill else return :unrated(Unrated { family, number })
   :priced(Priced { family, number, month: answer.month, bill: format.Flat { value: bill } })
+}
+
+pub fn waiting(id: RecordId, missing: RecordNumber) -> Reply {
+  :waiting(Waiting { family: id.0, number: id.1, missing })
 }
 
 pub fn refused(record: Record, reason: Refusal) -> Reply {

@@ -7,7 +7,7 @@ pub const max_call_seconds = 7 * 24 * 60 * 60
 
 pub type FamilyName = Text where is_name(it), "must be 1 to 64 letters, digits, - or _"
 pub type PhoneNumber = Text where is_digits(it), "must be 1 to 32 digits"
-pub type RecordNumber = Int where 1 <= it <= 1_000_000_000_000_000  // Counts within a family.
+pub type RecordNumber = Int where it >= 1  // Counts within a family.
 pub type CallSeconds = Int where 0 <= it <= max_call_seconds
 
 // The range leaves room for a call's length and a time zone's offset within the calendar.

@@ -4,14 +4,24 @@ import server/saved_state
 import server/store
 import ./plan { Family, Plan }
 import ./pricing { Bill }
-import ./records { FamilyName, Record, RecordId }
+import ./records { FamilyName, Record, RecordId, RecordNumber }
 import ./tariff
 
+// The record that fills a gap is priced in one change with all that waited for it, so a family's
+// quota also limits the size of a change.
+pub data Quotas { waiting_per_family: Size = 10_000, waiting_in_all: Size = 1_000_000 }
+
 pub type State {
+  turns: store.Table<FamilyName, Turn> = store.Table(),
+  waiting: store.Table<RecordId, Record> = store.Table(),
+
   // These only grow, so they're on disk.
   answers: store.Table<RecordId, Answer, store.OnDisk> = store.Table(),
   usage: store.Table<(FamilyName, time.YearMonth), Usage, store.OnDisk> = store.Table(),
 }
+
+// The number of the record that a family will have priced next.
+data Turn { number: RecordNumber }
 
 // There's no bill if no prefix matched the number that was dialed.
 pub data Answer { record: Record, month: time.YearMonth, bill: Bill? }
@@ -22,9 +32,10 @@ fn Answer.included_seconds(self) -> Size { @bill?.included_seconds else 0 }
 data Usage { seconds: Size }
 
 pub type Refusal =
-  | conflict        // A different record already has this family and number.
-  | unknown_family  // The plan has no such family.
-  | unknown_line    // The line isn't one of that family's.
+  | conflict          // A different record already has this family and number.
+  | unknown_family    // The plan has no such family.
+  | unknown_line      // The line isn't one of that family's.
+  | too_many_waiting  // It would have to wait, and a quota is full.
 
 pub State is store.Tables
 
@@ -35,6 +46,18 @@ pub State is saved_state.Stored {
   fn rules(before: State, after: State, edit tx: saved_state.Tx) {
     answers_are_final = after.answers.all_old_rows(before.answers, _ => false)
     tx.guard_rule("an answer is never changed or removed", answers_are_final)
+
+    only_in_turn = after.answers.all_changes(
+      before.answers,
+      ((family, number), _, _) => before.next_number(family) <= number < after.next_number(family),
+    )
+    tx.guard_rule("a record is priced only in its turn", only_in_turn)
+
+    none_is_dropped = after.waiting.all_changes(
+      before.waiting,
+      (id, earlier, _) => earlier is none or after.answers.get(id)?.record == earlier,
+    )
+    tx.guard_rule("a record waits until it's answered", none_is_dropped)
 
     usage_adds_up = after.answers.totals_match(
       before.answers,
@@ -49,19 +72,45 @@ pub State is saved_state.Stored {
 }
 
 // Takes a record in, unless it's here already. Returns the reason if it's refused.
-pub fn State.submit(edit self, plan: Plan, record: Record) -> Refusal? {
-  if @answers.get(record.id()) is some(answer) {
-    return if answer.record == record { none } else { :conflict }
+pub fn State.submit(edit self, plan: Plan, record: Record, quotas: Quotas = Quotas {}) -> Refusal? {
+  // This comes first, so that a record that's sent again is known even if the plan has changed.
+  if @find_record(record.id()) is some(first) {
+    return if first == record { none } else { :conflict }
   }
 
   family = plan.families.get(record.family) else return :unknown_family
   if not family.lines.has(record.line) { return :unknown_line }
 
+  if record.number > @next_number(record.family) {
+    if not @has_room_to_wait(record.family, quotas) { return :too_many_waiting }
+    @waiting.insert(record.id(), record)
+    return none
+  }
+
   @price(plan, family, record)
+  @price_waiting(plan, family, record.family)
   none
 }
 
+fn State.find_record(self, id: RecordId) -> Record? {
+  @waiting.get(id) else @answers.get(id)?.record
+}
+
+fn State.has_room_to_wait(self, name: FamilyName, quotas: Quotas) -> Bool {
+  @waiting.count_under(name) < quotas.waiting_per_family and @waiting.size() < quotas.waiting_in_all
+}
+
+// Prices a family's waiting records, as far as its next gap.
+fn State.price_waiting(edit self, plan: Plan, family: Family, name: FamilyName) {
+  while @waiting.get((name, @next_number(name))) is some(record) {
+    @waiting.remove(record.id())
+    @price(plan, family, record)
+  }
+}
+
 fn State.price(edit self, plan: Plan, family: Family, record: Record) {
+  require record.number == @next_number(record.family)
+
   month = plan.schedule.month_at(record.start.moment())
   used = @usage.get((record.family, month))?.seconds else 0
 
@@ -75,6 +124,9 @@ fn State.price(edit self, plan: Plan, family: Family, record: Record) {
   }
 
   @answers.insert(record.id(), answer)
+  @turns.put(record.family, Turn { number: record.number + 1 })
 }
+
+pub fn State.next_number(self, name: FamilyName) -> RecordNumber { @turns.get(name)?.number else 1 }
 
 pub fn State.answer(self, id: RecordId) -> Answer? { @answers.get(id) }

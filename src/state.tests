@@ -31,10 +31,51 @@ test "an allowance that's cut to less than what was used has nothing left" {
   expect included(edit state, smaller, record("smith", 2, 90)) == 0
 }
 
-// Returns whether the rules allow this edit, after the Smiths' first call.
+test "filling a gap prices what waited for it, as far as the next gap" {
+  plan = sample_plan()
+  var state = State {}
+  for number in [5, 3, 2] {
+    expect state.submit(plan, record("smith", number, 50)) is none
+  }
+
+  expect state.answer(("smith", 2)) is none
+
+  expect state.submit(plan, record("smith", 1, 48)) is none
+  expect [1, 2, 3].map(number => state.answer(("smith", number))?.included_seconds() else -1)
+    == [48, 54, 18]
+  expect state.next_number("smith") == 4
+  expect state.answer(("smith", 5)) is none
+}
+
+test "a waiting record may be sent again, but can't be replaced" {
+  plan = sample_plan()
+  var state = State {}
+  for _ in 0..2 { expect state.submit(plan, record("smith", 2, 50)) is none }
+  expect state.submit(plan, record("smith", 2, 51)) == :conflict
+}
+
+test "a full quota refuses a new record that would wait, and no other" {
+  (plan, quotas) = (sample_plan(), Quotas { waiting_per_family: 2, waiting_in_all: 3 })
+  var state = State {}
+  for number in [2, 3] {
+    expect state.submit(plan, record("smith", number, 1), quotas) is none
+  }
+
+  expect state.submit(plan, record("smith", 4, 1), quotas) == :too_many_waiting
+  expect state.submit(plan, record("jones", 2, 1), quotas) is none
+  expect state.submit(plan, record("jones", 3, 1), quotas) == :too_many_waiting
+
+  for number in [3, 1, 5] {
+    expect state.submit(plan, record("smith", number, 1), quotas) is none
+  }
+}
+
+// Returns whether the rules allow this edit, after the Smiths' first and fourth calls.
 fn is_allowed(make_edit: fn(edit State)) -> Bool {
   var before = State {}
-  _ = before.submit(sample_plan(), record("smith", 1, 60))
+  for number in [1, 4] {
+    _ = before.submit(sample_plan(), record("smith", number, 60))
+  }
 
   var after = copy before, tx = saved_state.fake_tx("", Moment.epoch())
   make_edit(edit after)
@@ -51,4 +92,10 @@ test "the rules refuse to change an answer, or to use minutes without a bill" {
   })
 
   expect not is_allowed(state => state.usage.put(("smith", january), Usage { seconds: 61 }))
+}
+
+test "the rules refuse to answer out of turn, or to drop a waiting record" {
+  early = Answer { record: record("smith", 3, 60), month: january, bill: none }
+  expect not is_allowed(state => state.answers.insert(("smith", 3), early))
+  expect not is_allowed(state => state.waiting.remove(("smith", 4)))
 }

@@ -47,8 +47,11 @@ fn submit(plan: Plan, record: Record) -> Reply {
   refusal = database.change(rules.no_caller(), (state, _) => state.submit(plan, record))
   if refusal is some(reason) { return protocol.refused(record, reason) }
 
-  answer = store.read_state(database.state(), state => state.answer(record.id()))
-  protocol.answered(answer else panic("a record that wasn't refused has an answer"))
+  store.read_state(database.state(), state => {
+    answer = state.answer(record.id())
+      else return protocol.waiting(record.id(), state.next_number(record.family))
+    protocol.answered(answer)
+  })
 }
 
 // The listener calls this whenever a connection ends, unless handle_connection returned normally.
