@@ -1,6 +1,10 @@
 // These tests run the real main on a simulated network, disk and clock.
 import json
-import server/scenarios { power_loss, run_command, set_disk_fault, start, write_bytes, write_file }
+import tasks
+import server/scenarios {
+  close, wait, power_loss, run_command, set_disk_fault, start, write_bytes, write_bytes_until,
+  write_file,
+}
 import ./helpers { landline, plan_json, record }
 import ./records { CallSeconds, FamilyName, PhoneNumber, RecordNumber }
 
@@ -83,6 +87,79 @@ test "a record waits for a gap in its family, even across a power failure, while
     expect talk("b", call("smith", 1, 90)) == ["priced smith 1 0.0000"]
     expect talk("b", call("smith", 3, 90)) == ["priced smith 3 0.0450"]
     expect talk("b", call("smith", 2, 90)) == ["priced smith 2 0.0300"]
+  })
+}
+
+test "a waiting record's answer follows the one that fills its gap" {
+  with_server(() => {
+    expect talk("a", call("smith", 3, 90)) == ["waiting smith 3 1"]
+    expect talk("a", call("smith", 2, 90)) == ["waiting smith 2 1"]
+    expect talk("a", call("smith", 1, 90))
+      == ["priced smith 1 0.0000", "priced smith 2 0.0300", "priced smith 3 0.0450"]
+  })
+}
+
+test "the answer goes to each client that sent the record, once for each time that it did" {
+  with_server(() => {
+    for client in ["a", "a", "b", "gone"] {
+      expect talk(client, call("smith", 2, 90)) == ["waiting smith 2 1"]
+    }
+
+    close("gone")
+    expect talk("c", call("smith", 1, 90)) == ["priced smith 1 0.0000"]
+    expect talk("a", "") == ["priced smith 2 0.0300", "priced smith 2 0.0300"]
+    expect talk("b", "") == ["priced smith 2 0.0300"]
+  })
+}
+
+test "a silent client is closed, unless it's waiting for an answer" {
+  with_server(() => {
+    expect talk("done", call("jones", 1, 60)) == ["priced jones 1 0.0300"]
+    expect talk("patient", call("jones", 3, 60)) == ["waiting jones 3 2"]
+    wait(20m)
+    expect talk("done", "") == ["closing idle"]
+    expect talk("late", call("jones", 2, 60)) == ["priced jones 2 0.0300"]
+    expect talk("patient", "") == ["priced jones 3 0.0300", "closing idle"]
+  })
+}
+
+// Sends text, and returns the final replies that arrive within a second.
+fn final_replies(connection: Str, text: Str) -> List<Text> {
+  write_bytes_until(connection, text, 1s, _ => false)
+    .bytes()
+    .utf8_lossy()
+    .lines()
+    .map(line => summary(line))
+    .filter(reply => not reply.starts_with("waiting"))
+}
+
+test "clients that send one family's records at once are charged as if they took turns" {
+  with_server(() => {
+    numbers: List<RecordNumber> = [3, 2, 1, 2]
+    replies = simulate(only: [], () => {
+      tasks.map_index(4, i => final_replies("client-{i}", call("smith", numbers[i], 90)))
+    })
+
+    expect replies == [
+      ["priced smith 3 0.0450"],
+      ["priced smith 2 0.0300"],
+      ["priced smith 1 0.0000"],
+      ["priced smith 2 0.0300"],
+    ]
+  })
+}
+
+// This runs many times, each with a different fault inside `simulate`: a crash, a power loss, a
+// full disk or a failed sync, at each write and sync in turn.
+test "whatever fails, no minute is used twice, and no answer changes" {
+  with_server(() => {
+    expect talk("early", call("smith", 2, 48)) == ["waiting smith 2 1"]
+    heard = simulate(() => send("unlucky", call("smith", 1, 48)))
+
+    again = send("retry", call("smith", 1, 48))
+    expect again.contains(`"allowance_left":72,`)
+    expect heard.lines().all(line => line.contains("closing") or "{line}\n" == again)
+    expect talk("retry", call("smith", 3, 48)) == ["priced smith 3 0.0120"]
   })
 }
 
