@@ -223,3 +223,21 @@ test "a record that can't be saved gets no answer" {
     expect talk("b", call("jones", 1, 5)) == ["priced jones 1 0.0150"]
   })
 }
+
+test "the records before a line that closes the connection are answered" {
+  with_server(() => {
+    expect talk("a", call("jones", 1, 60) + "HELLO\n")
+      == ["priced jones 1 0.0300", "closing not_json"]
+    expect talk("b", call("jones", 2, 60) + " ".repeat(5_000) + "\n")
+      == ["priced jones 2 0.0300", "closing line_too_long"]
+  })
+}
+
+test "records that arrive together share a sync of the disk" {
+  with_server(() => {
+    set_disk_fault(:slow(100ms))
+    var lines = ""
+    for number in reverse 1..=100 { lines.add(call("jones", number, 60)) }
+    expect final_replies("a", lines) == List.filled_by(100, i => "priced jones {i + 1} 0.0300")
+  })
+}

@@ -60,4 +60,8 @@ pub fn refused(record: Record, reason: Refusal) -> Reply {
   :refused(Refused { family: record.family, number: record.number, reason })
 }
 
+pub fn malformed(input_line: Int, problem: Str) -> Reply {
+  :malformed(Malformed { input_line, error: problem })
+}
+
 pub fn closing(reason: ClosingReason) -> Reply { :closing(Closing { reason }) }

@@ -71,6 +71,26 @@ pub State is saved_state.Stored {
   }
 }
 
+// Submits records from the start of `batch`, and returns the outcome for each one that it reached.
+// It stops early once a gap has let many records go, so that no change is much larger than a quota.
+pub fn State.submit_some(
+  edit self,
+  plan: Plan,
+  batch: [Record],
+  enough: Size = 1_000,
+) -> List<Refusal?> {
+  claim if batch.size > 0 { 1 <= result.size <= batch.size }
+
+  waiting_before = @waiting.size()
+  var outcomes = List<Refusal?>()
+  for record in batch {
+    outcomes.push(@submit(plan, record))
+    if waiting_before - @waiting.size() >= enough { break }
+  }
+
+  outcomes
+}
+
 // Takes a record in, unless it's here already. Returns the reason if it's refused.
 pub fn State.submit(edit self, plan: Plan, record: Record, quotas: Quotas = Quotas {}) -> Refusal? {
   // This comes first, so that a record that's sent again is known even if the plan has changed.

@@ -70,6 +70,17 @@ test "a full quota refuses a new record that would wait, and no other" {
   }
 }
 
+test "a batch stops once enough waiting records have been priced" {
+  plan = sample_plan()
+  var state = State {}
+  early = [record("smith", 2, 1), record("smith", 3, 1), record("jones", 2, 1)]
+  expect state.submit_some(plan, early, enough: 2) == [none, none, none]
+
+  fillers = [record("smith", 1, 1), record("jones", 1, 1)]
+  expect state.submit_some(plan, fillers, enough: 2) == [none]
+  expect state.next_number("smith") == 4 and state.next_number("jones") == 1
+}
+
 // Returns whether the rules allow this edit, after the Smiths' first and fourth calls.
 fn is_allowed(make_edit: fn(edit State)) -> Bool {
   var before = State {}

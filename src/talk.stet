@@ -1,24 +1,31 @@
 // Handles one connection. A client only ever hears of what's safely on disk.
 import error
 import net
+import tasks
 import server/listener
 import server/rules
 import server/store
 import ./owed { Owed }
 import ./plan { Plan }
-import ./protocol { ClosingReason, Malformed, Reply }
+import ./protocol { ClosingReason }
 import ./records { Record, RecordId }
 import ./state { State, database }
 
 const max_line_size = 4_096
+const max_batch_size = 500
 const answers_per_write = 100
 const idle_timeout = 10m
+
+// A client may send this many bytes more while it isn't reading its replies.
+const max_read_ahead = 32 << 20
 
 pub const options: listener.Options = listener.Options {
   idle_timeout,
   request_read_timeout: 30s,
   shutdown_timeout: 10s,
   files_per_connection: 0,
+  memory_per_connection: 256 << 10,
+  limits: tasks.Limits { cpu: :per_slice(10s), memory: 512 << 20 },
 }
 
 pub fn handle_connection(edit connection: listener.Connection, plan: Plan) {
@@ -27,22 +34,50 @@ pub fn handle_connection(edit connection: listener.Connection, plan: Plan) {
     ClosingReason.store_down
   }
 
-  connection.send(protocol.closing(reason).line())
+  send(edit connection, protocol.closing(reason).line())
 }
 
 fn serve_records(edit connection: listener.Connection, plan: Plan) -> ClosingReason {
   var owed = Owed(), input_line = 0
   loop {
     send_answers(edit connection, edit owed)
-    line = read_line_or_answer(edit connection, owed) else continue
+    first = read_line_or_answer(edit connection, owed) else continue
+    batch = read_batch(edit connection, first, edit input_line)
+    send(edit connection, batch.complaints)
+    submit(edit connection, plan, batch.records, edit owed)
+    if batch.is_foreign {
+      send_answers(edit connection, edit owed)
+      return :not_json
+    }
+  }
+}
+
+// The lines that arrived together, which share one sync of the disk.
+type Batch {
+  records: List<Record> = [],
+  complaints: Text = "",     // The replies to the malformed lines.
+  is_foreign: Bool = false,  // Whether it ended at a line that isn't JSON.
+}
+
+// Parses `first`, and the whole lines that have already arrived after it.
+fn read_batch(
+  edit connection: listener.Connection,
+  take first: List<u8>,
+  edit input_line: Int,
+) -> Batch {
+  var batch = Batch {}, line = first
+  last_line = input_line + max_batch_size
+  loop {
     input_line += 1
-    reply: Reply? = match protocol.parse(line) {
-      :record(record) => submit(plan, record, edit owed)
-      :malformed(problem) => :malformed(Malformed { input_line, error: problem })
-      :foreign => return :not_json
+    match protocol.parse(line) {
+      :record(record) => batch.records.push(record)
+      :malformed(problem) => batch.complaints.add(protocol.malformed(input_line, problem).line())
+      :foreign => batch.is_foreign = true
     }
 
-    if reply is some(notice) { connection.send(notice.line()) }
+    has_next = connection.buffered().first_items(max_line_size).has('\n')
+    if batch.is_foreign or input_line == last_line or not has_next { return batch }
+    line = connection.read_line(max_line_size)
   }
 }
 
@@ -55,20 +90,35 @@ fn read_line_or_answer(edit connection: listener.Connection, owed: Owed) -> List
   connection.read_line_or(max_line_size, news.key, () => news.is_due())
 }
 
-// Returns what the client is to be told now, apart from the record's answer.
-fn submit(plan: Plan, record: Record, edit owed: Owed) -> Reply? {
-  refusal = database.change(rules.no_caller(), (state, _) => state.submit(plan, record))
-  if refusal is some(reason) { return protocol.refused(record, reason) }
+// Saves the records, and tells the client which were refused and which have to wait.
+fn submit(edit connection: listener.Connection, plan: Plan, records: [Record], edit owed: Owed) {
+  var done = 0
+  while done < records.size {
+    rest = records[done..]
+    outcomes = database.change(rules.no_caller(), (state, _) => state.submit_some(plan, rest))
+    done += outcomes.size
 
-  owed.add(record.id())
-  missing = database.state().next_number(record.family)
-  if missing < record.number { protocol.waiting(record.id(), missing) } else { none }
+    var notices = ""
+    for index, outcome in outcomes {
+      record = rest[index]
+      if outcome is some(reason) {
+        notices.add(protocol.refused(record, reason).line())
+        continue
+      }
+
+      owed.add(record.id())
+      missing = database.state().next_number(record.family)
+      if missing < record.number { notices.add(protocol.waiting(record.id(), missing).line()) }
+    }
+
+    send(edit connection, notices)
+  }
 }
 
 fn send_answers(edit connection: listener.Connection, edit owed: Owed) {
   answered = owed.take_answered(database.state())
   for ids in answered.chunks(answers_per_write) {
-    connection.send(store.read_state(database.state(), state => answer_lines(state, ids)))
+    send(edit connection, store.read_state(database.state(), state => answer_lines(state, ids)))
   }
 }
 
@@ -80,6 +130,10 @@ fn answer_lines(state: State, ids: [RecordId]) -> Text {
   }
 
   lines
+}
+
+fn send(edit connection: listener.Connection, lines: Str) {
+  connection.send_while_reading(lines, max_read_ahead)
 }
 
 // The listener calls this whenever a connection ends, unless handle_connection returned normally.
