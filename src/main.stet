@@ -9,6 +9,7 @@ import server/listener
 import server/saved_state
 import server/saved_state_disk
 import ./plan { Plan, load }
+import ./protocol
 import ./state { database }
 import ./talk
 
@@ -28,6 +29,17 @@ fn serve(address: net.Address, plan: Plan) {
     talk.send_goodbye,
   )
   if not has_listened { tasks.quit(1) }
+  list_waiting()
+}
+
+// Every connection has ended by now, so the list is complete.
+fn list_waiting() {
+  saved = database.state()
+  ids = saved.waiting_ids()
+  Console.print("stopped with {ids.size.with_noun("record", "records")} waiting")
+  for id in ids {
+    Console.print(protocol.still_waiting(saved, id).line().trim_end())
+  }
 }
 
 // The exit code is 2 for a bad setting, 3 if the data is in use, 4 if it's damaged, and 1 for any

@@ -2,8 +2,8 @@
 import json
 import tasks
 import server/scenarios {
-  close, wait, power_loss, run_command, set_disk_fault, start, write_bytes, write_bytes_until,
-  write_file,
+  checkpoint, close, send_sigterm, wait, power_loss, run_command, set_disk_fault, start,
+  write_bytes, write_bytes_until, write_file,
 }
 import ./helpers { landline, plan_json, record }
 import ./records { CallSeconds, FamilyName, PhoneNumber, RecordNumber }
@@ -119,7 +119,7 @@ test "a silent client is closed, unless it's waiting for an answer" {
     wait(20m)
     expect talk("done", "") == ["closing idle"]
     expect talk("late", call("jones", 2, 60)) == ["priced jones 2 0.0300"]
-    expect talk("patient", "") == ["priced jones 3 0.0300", "closing idle"]
+    expect talk("patient", "") == ["priced jones 3 0.0300"]
   })
 }
 
@@ -239,5 +239,49 @@ test "records that arrive together share a sync of the disk" {
     var lines = ""
     for number in reverse 1..=100 { lines.add(call("jones", number, 60)) }
     expect final_replies("a", lines) == List.filled_by(100, i => "priced jones {i + 1} 0.0300")
+  })
+}
+
+test "a shutdown lists the waiting records, to their senders and to the operator, and keeps them" {
+  with_server(() => {
+    _ = send("a", [4, 1, 3, 4].map(number => call("smith", number, 60)).join(""))
+    _ = send("gone", call("jones", 2, 60))
+    _ = send("done", call("smith", 1, 60))
+    close("gone")
+
+    since = checkpoint()
+    send_sigterm()
+    expect since.exit_codes() == [0]
+    expect checkpoint().at - since.at < 1_000
+    expect talk("a", "")
+      == ["still_waiting smith 3 2", "still_waiting smith 4 2", "closing shutdown"]
+    expect talk("done", "") == ["closing shutdown"]
+    expect since.output().lines() == [
+      "stopped with 3 records waiting",
+      `{"status":"still_waiting","family":"jones","number":2,"missing":1}`,
+      `{"status":"still_waiting","family":"smith","number":3,"missing":2}`,
+      `{"status":"still_waiting","family":"smith","number":4,"missing":2}`,
+    ]
+
+    start([])
+    expect talk("b", call("smith", 2, 60) + call("smith", 5, 60))
+      == ["priced smith 2 0.0000", "priced smith 5 0.0300"]
+  })
+}
+
+test "a shutdown answers a record that's being saved, and doesn't list what that lets go" {
+  with_server(() => {
+    expect talk("a", call("jones", 2, 60)) == ["waiting jones 2 1"]
+    set_disk_fault(:slow(300ms))
+    since = checkpoint()
+    (replies, _) = tasks.all(
+      () => final_replies("a", call("jones", 1, 60)),
+      () => {
+        wait(100ms)
+        send_sigterm()
+      },
+    )
+    expect replies == ["priced jones 1 0.0300", "priced jones 2 0.0300", "closing shutdown"]
+    expect since.output() == "stopped with 0 records waiting\n"
   })
 }

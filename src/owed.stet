@@ -13,6 +13,18 @@ pub fn Owed.add(edit self, id: RecordId) {
   @numbers.get_or_insert(id.0, Heap()).push(id.1, (a, b) => a < b)
 }
 
+// Lists each record once, by family and then by number.
+pub fn Owed.ids(self) -> List<RecordId> {
+  var ids = List<RecordId>()
+  for family, numbers in @numbers {
+    for number in numbers.unordered() { ids.push((family, number)) }
+  }
+
+  ids.sort()
+  ids.dedup()
+  ids
+}
+
 pub fn Owed.has_answered(self, state: State) -> Bool {
   @numbers.any((family, numbers) => is_first_answered(state, family, numbers))
 }

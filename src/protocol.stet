@@ -4,7 +4,7 @@ import json { Json }
 import time
 import ./pricing { Bill }
 import ./records { FamilyName, Record, RecordId, RecordNumber }
-import ./state { Answer, Refusal }
+import ./state { Answer, Refusal, State }
 
 pub type Request =
   | record(Record)
@@ -15,6 +15,7 @@ pub type Reply =
   | priced(Priced)
   | unrated(Unrated)
   | waiting(Waiting)
+  | still_waiting(Waiting)
   | refused(Refused)
   | malformed(Malformed)
   | closing(Closing)
@@ -54,6 +55,11 @@ pub fn answered(answer: Answer) -> Reply {
 
 pub fn waiting(id: RecordId, missing: RecordNumber) -> Reply {
   :waiting(Waiting { family: id.0, number: id.1, missing })
+}
+
+// What a shutdown says of a record.
+pub fn still_waiting(state: State, id: RecordId) -> Reply {
+  :still_waiting(Waiting { family: id.0, number: id.1, missing: state.next_number(id.0) })
 }
 
 pub fn refused(record: Record, reason: Refusal) -> Reply {

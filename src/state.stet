@@ -129,7 +129,7 @@ fn State.price_waiting(edit self, plan: Plan, family: Family, name: FamilyName) 
 }
 
 fn State.price(edit self, plan: Plan, family: Family, record: Record) {
-  require record.number == @next_number(record.family)
+  proved require record.number == @next_number(record.family)
 
   month = plan.schedule.month_at(record.start.moment())
   used = @usage.get((record.family, month))?.seconds else 0
@@ -148,5 +148,7 @@ fn State.price(edit self, plan: Plan, family: Family, record: Record) {
 }
 
 pub fn State.next_number(self, name: FamilyName) -> RecordNumber { @turns.get(name)?.number else 1 }
+
+pub fn State.waiting_ids(self) -> List<RecordId> { @waiting.all().keys() }
 
 pub fn State.answer(self, id: RecordId) -> Answer? { @answers.get(id) }

@@ -13,14 +13,14 @@ import ./state { State, database }
 
 const max_line_size = 4_096
 const max_batch_size = 500
-const answers_per_write = 100
-const idle_timeout = 10m
+const replies_per_write = 100
+const shutdown_poll = 500ms
 
 // A client may send this many bytes more while it isn't reading its replies.
 const max_read_ahead = 32 << 20
 
 pub const options: listener.Options = listener.Options {
-  idle_timeout,
+  idle_timeout: 10m,
   request_read_timeout: 30s,
   shutdown_timeout: 10s,
   files_per_connection: 0,
@@ -38,17 +38,27 @@ pub fn handle_connection(edit connection: listener.Connection, plan: Plan) {
 }
 
 fn serve_records(edit connection: listener.Connection, plan: Plan) -> ClosingReason {
-  var owed = Owed(), input_line = 0
+  var owed = Owed()
+  take_records(edit connection, plan, edit owed) catch listener.EndReason.draining {
+    send_last_news(edit connection, edit owed)
+    connection.mark_idle()
+    fail listener.EndReason.draining
+  }
+
+  send_answers(edit connection, edit owed, database.state())
+  :not_json
+}
+
+// Returns at a line that isn't JSON.
+fn take_records(edit connection: listener.Connection, plan: Plan, edit owed: Owed) {
+  var input_line = 0
   loop {
-    send_answers(edit connection, edit owed)
+    send_answers(edit connection, edit owed, database.state())
     first = read_line_or_answer(edit connection, owed) else continue
     batch = read_batch(edit connection, first, edit input_line)
     send(edit connection, batch.complaints)
     submit(edit connection, plan, batch.records, edit owed)
-    if batch.is_foreign {
-      send_answers(edit connection, edit owed)
-      return :not_json
-    }
+    if batch.is_foreign { return }
   }
 }
 
@@ -75,19 +85,34 @@ fn read_batch(
       :foreign => batch.is_foreign = true
     }
 
-    has_next = connection.buffered().first_items(max_line_size).has('\n')
-    if batch.is_foreign or input_line == last_line or not has_next { return batch }
+    if batch.is_foreign or input_line == last_line or not has_line(connection) { return batch }
     line = connection.read_line(max_line_size)
   }
 }
 
 // Returns none if an answer that's owed may be ready first, as when another client fills a gap.
 fn read_line_or_answer(edit connection: listener.Connection, owed: Owed) -> List<u8>? {
-  // A client isn't idle while it waits for an answer. TCP keepalive drops a dead one.
-  connection.idle_timeout = if owed.is_empty() { idle_timeout } else { forever }
+  if owed.is_empty() {
+    connection.mark_idle()  // A shutdown doesn't wait for a connection that is between requests.
+    return connection.read_line(max_line_size)
+  }
+
+  // A shutdown would cancel an idle session before it could list its records. So this one isn't
+  // marked idle, and looks for a shutdown itself. It has no time limit, but TCP keepalive drops a
+  // dead client.
   news = database.watch(state => owed.has_answered(state))
-  connection.mark_idle()  // A shutdown doesn't wait for a connection that is between requests.
-  connection.read_line_or(max_line_size, news.key, () => news.is_due())
+  while not has_line(connection) and connection.buffered_size() <= max_line_size + 1 {
+    if listener.is_draining() { fail listener.EndReason.draining }
+    event = connection.wait_for_more_input_or(news.key, shutdown_poll, () => news.is_due())
+    if event is :condition_met { return none }
+  }
+
+  connection.read_line(max_line_size)
+}
+
+// Whether the next line has all arrived, and isn't too long.
+fn has_line(connection: listener.Connection) -> Bool {
+  connection.buffered().first_items(max_line_size + 1).has('\n')
 }
 
 // Saves the records, and tells the client which were refused and which have to wait.
@@ -115,10 +140,19 @@ fn submit(edit connection: listener.Connection, plan: Plan, records: [Record], e
   }
 }
 
-fn send_answers(edit connection: listener.Connection, edit owed: Owed) {
-  answered = owed.take_answered(database.state())
-  for ids in answered.chunks(answers_per_write) {
-    send(edit connection, store.read_state(database.state(), state => answer_lines(state, ids)))
+fn send_answers(edit connection: listener.Connection, edit owed: Owed, saved: Frozen<State>) {
+  answered = owed.take_answered(saved)
+  for ids in answered.chunks(replies_per_write) {
+    send(edit connection, store.read_state(saved, state => answer_lines(state, ids)))
+  }
+}
+
+// Accounts for each record that the client is owed an answer to, as the server shuts down.
+fn send_last_news(edit connection: listener.Connection, edit owed: Owed) {
+  saved = database.state()
+  send_answers(edit connection, edit owed, saved)
+  for ids in owed.ids().chunks(replies_per_write) {
+    send(edit connection, ids.map(id => protocol.still_waiting(saved, id).line()).join(""))
   }
 }
 
