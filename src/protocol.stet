@@ -35,7 +35,14 @@ pub data Refused { family: FamilyName, number: RecordNumber, reason: Refusal }
 pub data Malformed { input_line: Int, error: Text }
 pub data Closing { reason: ClosingReason }
 
-pub type ClosingReason = not_json | line_too_long | idle | busy | store_down | shutdown
+pub type ClosingReason =
+  | not_json
+  | line_too_long
+  | unfinished_line
+  | idle
+  | busy
+  | store_down
+  | shutdown
 
 pub fn parse(line: [u8]) -> Request {
   if not line.trim_start().starts_with("\{") { return :foreign }
@@ -57,7 +64,7 @@ pub fn waiting(id: RecordId, missing: RecordNumber) -> Reply {
   :waiting(Waiting { family: id.0, number: id.1, missing })
 }
 
-// What a shutdown says of a record.
+// The last that a client hears of a record, if its connection ends before the gap is filled.
 pub fn still_waiting(state: State, id: RecordId) -> Reply {
   :still_waiting(Waiting { family: id.0, number: id.1, missing: state.next_number(id.0) })
 }

@@ -39,10 +39,16 @@ pub fn handle_connection(edit connection: listener.Connection, plan: Plan) {
 
 fn serve_records(edit connection: listener.Connection, plan: Plan) -> ClosingReason {
   var owed = Owed()
-  take_records(edit connection, plan, edit owed) catch listener.EndReason.draining {
-    send_last_news(edit connection, edit owed)
-    connection.mark_idle()
-    fail listener.EndReason.draining
+  take_records(edit connection, plan, edit owed) catch listener.EndReason(end) {
+    if end is :draining | :closed {
+      send_last_news(edit connection, edit owed)
+
+      // A client that has closed only its sending side is still reading.
+      if end is :closed and connection.buffered_size() > 0 { return :unfinished_line }
+      connection.mark_idle()
+    }
+
+    fail end
   }
 
   send_answers(edit connection, edit owed, database.state())
@@ -147,7 +153,7 @@ fn send_answers(edit connection: listener.Connection, edit owed: Owed, saved: Fr
   }
 }
 
-// Accounts for each record that the client is owed an answer to, as the server shuts down.
+// Accounts for each record that the client is owed an answer to, when it can send no more.
 fn send_last_news(edit connection: listener.Connection, edit owed: Owed) {
   saved = database.state()
   send_answers(edit connection, edit owed, saved)
