@@ -2,6 +2,7 @@
 //
 // A server that prices phone call records. README.md describes its protocol.
 import cli
+import io
 import net
 import system
 import tasks
@@ -32,14 +33,13 @@ fn serve(address: net.Address, plan: Plan) {
   list_waiting()
 }
 
-// Every connection has ended by now, so the list is complete.
+// Every connection has ended by now, so the list is complete. It waits for a slow reader, where
+// Console.print would drop lines.
 fn list_waiting() {
   saved = database.state()
-  ids = saved.waiting_ids()
-  Console.print("stopped with {ids.size.with_noun("record", "records")} waiting")
-  for id in ids {
-    Console.print(protocol.still_waiting(saved, id).line().trim_end())
-  }
+  waiting = saved.waiting_ids()
+  io.write_stdout("stopped with {waiting.size.with_noun("record", "records")} waiting\n")
+  for ids in waiting.chunks(1_000) { io.write_stdout(protocol.still_waiting_lines(saved, ids)) }
 }
 
 // The exit code is 2 for a bad setting, 3 if the data is in use, 4 if it's damaged, and 1 for any

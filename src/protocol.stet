@@ -64,9 +64,15 @@ pub fn waiting(id: RecordId, missing: RecordNumber) -> Reply {
   :waiting(Waiting { family: id.0, number: id.1, missing })
 }
 
-// The last that a client hears of a record, if its connection ends before the gap is filled.
-pub fn still_waiting(state: State, id: RecordId) -> Reply {
-  :still_waiting(Waiting { family: id.0, number: id.1, missing: state.next_number(id.0) })
+// The last that's said of these records, when a connection or the server ends before their turn.
+pub fn still_waiting_lines(state: State, ids: [RecordId]) -> Text {
+  var lines = ""
+  for (family, number) in ids {
+    reply: Reply = :still_waiting(Waiting { family, number, missing: state.next_number(family) })
+    lines.add(reply.line())
+  }
+
+  lines
 }
 
 pub fn refused(record: Record, reason: Refusal) -> Reply {

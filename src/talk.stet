@@ -158,7 +158,7 @@ fn send_last_news(edit connection: listener.Connection, edit owed: Owed) {
   saved = database.state()
   send_answers(edit connection, edit owed, saved)
   for ids in owed.ids().chunks(replies_per_write) {
-    send(edit connection, ids.map(id => protocol.still_waiting(saved, id).line()).join(""))
+    send(edit connection, protocol.still_waiting_lines(saved, ids))
   }
 }
 

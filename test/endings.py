@@ -43,7 +43,7 @@ def send_and_close(data):
         return [summary(line) for line in client.makefile()]
 
 
-def check_half_close():
+def check_half_close(_server):
     assert send_and_close(call("a", 1)) == ["priced a 1"]
     assert send_and_close(call("a", 3)) == ["waiting a 3", "still_waiting a 3"]
     assert send_and_close(call("a", 1) + call("a", 2)[:-1]) == ["priced a 1", "closing unfinished_line"]
@@ -79,18 +79,29 @@ def check_shutdown_under_load(server):
     assert server.wait(30) == 0
 
 
-def main():
-    with open("plan.json", "w") as file:
-        json.dump(PLAN, file)
+def check_slow_operator(server):
+    """The list is longer than a pipe holds, and isn't read at first."""
+    send_and_close(b"".join(call("a", number) for number in range(4, 5_004)))
+    server.terminate()
+    time.sleep(8)
+    listed = server.stdout.read().splitlines()
+    assert listed[0] == "stopped with 5,002 records waiting" and len(listed) == 5_003, listed[0]
+    assert server.wait(30) == 0
+
+
+def with_server(*checks):
     server = subprocess.Popen(
         [os.environ["PROGRAM"], "--listen", f"127.0.0.1:{PORT}", "--plan", "plan.json"],
         stdout=subprocess.PIPE, text=True)
     try:
         assert server.stdout.readline().startswith("listening")
-        check_half_close()
-        check_shutdown_under_load(server)
+        for check in checks:
+            check(server)
     finally:
         server.kill()
 
 
-main()
+with open("plan.json", "w") as file:
+    json.dump(PLAN, file)
+with_server(check_half_close, check_shutdown_under_load)
+with_server(check_slow_operator)
