@@ -21,11 +21,16 @@ pub data Schedule { zone: Zone, peak: PeakHours }
 // A part of a call that's all in one band. It begins `offset` seconds into the call.
 pub data Span { offset: CallSeconds, seconds: CallSeconds, band: Band }
 
-// Whether each span begins where the one before it ends, and together they last `seconds`.
+// Whether the spans run from 0 to `seconds`, with each beginning where the one before it ends.
 pub spec fn covers(spans: [Span], seconds: Int) -> Bool {
-  spans.sum(span => span.seconds) == seconds
-    and (every span in spans { span.seconds > 0 })
-    and every i in 0..spans.size { spans[i].offset == spans[..i].sum(span => span.seconds) }
+  end_of_first(spans, spans.size) == seconds and every i in 0..spans.size {
+    spans[i].seconds > 0 and spans[i].offset == end_of_first(spans, i)
+  }
+}
+
+// Where the first `count` spans end.
+pub spec fn end_of_first(spans: [Span], count: Int) -> Int {
+  if spans.get(count - 1) is some(last) { last.offset + last.seconds } else { 0 }
 }
 
 pub fn Schedule.month_at(self, moment: Moment) -> time.YearMonth {
@@ -35,6 +40,7 @@ pub fn Schedule.month_at(self, moment: Moment) -> time.YearMonth {
 // `start` is in seconds since 1970.
 pub fn Schedule.split(self, start: Int, seconds: CallSeconds) -> List<Span> {
   claim covers(result, seconds)
+  claim every span in result { span.offset + span.seconds <= seconds }
 
   var spans = List<Span>(), offset = 0
   while offset < seconds {

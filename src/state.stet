@@ -95,6 +95,35 @@ pub fn State.submit_some(
 
 // Takes a record in, unless it's here already. Returns the reason if it's refused.
 pub fn State.submit(edit self, plan: Plan, record: Record, quotas: Quotas = Quotas {}) -> Refusal? {
+  // A record that's sent again changes nothing, and is accepted whatever the plan says now.
+  claim if (old self).known(record.id()) is some(first) {
+    identical(self, old self) and (result is none) == (first == record)
+  }
+
+  // One that's refused changes nothing either.
+  claim if result is not none { identical(self, old self) }
+
+  // A record in its turn is answered at once, whatever else is waiting. An early one waits.
+  spec is_new = (old self).known(record.id()) is none
+  spec is_listed =
+    plan.families.get(record.family) is some(listed) and listed.lines.has(record.line)
+  claim if is_new and is_listed and record.number == old @next_number(record.family) {
+    result is none and @answers.row(record.id())?.record == record
+  }
+
+  claim if is_new and result is none and record.number > old @next_number(record.family) {
+    @waiting.row(record.id()) == record
+      and identical(@answers, old @answers)
+      and identical(@usage, old @usage)
+  }
+
+  // No record is left waiting once its turn has come.
+  claim if (old self).is_at_gap(record.family) { @is_at_gap(record.family) }
+
+  // No answer changes, and no other family is touched.
+  claim @keeps_answers_of(old self)
+  claim @differs_only_in(old self, record.family)
+
   // This comes first, so that a record that's sent again is known even if the plan has changed.
   if @find_record(record.id()) is some(first) {
     return if first == record { none } else { :conflict }
@@ -103,7 +132,9 @@ pub fn State.submit(edit self, plan: Plan, record: Record, quotas: Quotas = Quot
   family = plan.families.get(record.family) else return :unknown_family
   if not family.lines.has(record.line) { return :unknown_line }
 
-  if record.number > @next_number(record.family) {
+  turn = @next_number(record.family)
+  if record.number < turn { panic("a record whose turn has passed has an answer") }
+  if record.number > turn {
     if not @has_room_to_wait(record.family, quotas) { return :too_many_waiting }
     @waiting.insert(record.id(), record)
     return none
@@ -112,6 +143,36 @@ pub fn State.submit(edit self, plan: Plan, record: Record, quotas: Quotas = Quot
   @price(plan, family, record)
   @price_waiting(plan, family, record.family)
   none
+}
+
+spec fn State.known(self, id: RecordId) -> Record? {
+  @waiting.row(id) else @answers.row(id)?.record
+}
+
+spec fn State.used(self, name: FamilyName, month: time.YearMonth) -> Int {
+  @usage.row((name, month))?.seconds else 0
+}
+
+// Whether a family's next record has yet to arrive.
+spec fn State.is_at_gap(self, name: FamilyName) -> Bool {
+  @waiting.row((name, @next_number(name))) is none
+}
+
+spec fn State.keeps_answers_of(self, earlier: State) -> Bool {
+  every id: RecordId {
+    earlier.answers.row(id) is none or @answers.row(id) == earlier.answers.row(id)
+  }
+}
+
+// Whether every other family's turn, waiting records and minutes are as they were.
+spec fn State.differs_only_in(self, earlier: State, name: FamilyName) -> Bool {
+  (every other: FamilyName {
+    other == name or @turns.row(other) == earlier.turns.row(other)
+  })
+    and (every id: RecordId { id.0 == name or @waiting.row(id) == earlier.waiting.row(id) })
+    and every key: (FamilyName, time.YearMonth) {
+      key.0 == name or @usage.row(key) == earlier.usage.row(key)
+    }
 }
 
 fn State.find_record(self, id: RecordId) -> Record? {
@@ -124,14 +185,31 @@ fn State.has_room_to_wait(self, name: FamilyName, quotas: Quotas) -> Bool {
 
 // Prices a family's waiting records, as far as its next gap.
 fn State.price_waiting(edit self, plan: Plan, family: Family, name: FamilyName) {
-  while @waiting.get((name, @next_number(name))) is some(record) {
-    @waiting.remove(record.id())
+  claim @is_at_gap(name) and @keeps_answers_of(old self) and @differs_only_in(old self, name)
+
+  loop {
+    invariant @keeps_answers_of(old self) and @differs_only_in(old self, name)
+
+    id: RecordId = (name, @next_number(name))
+    record = @waiting.get(id) else return
+    if record.id() != id { panic("a record waits under its own id") }
+    @waiting.remove(id)
     @price(plan, family, record)
   }
 }
 
 fn State.price(edit self, plan: Plan, family: Family, record: Record) {
   proved require record.number == @next_number(record.family)
+
+  // The call uses what it can of the minutes that the family's earlier records left, and no more.
+  claim @answers.row(record.id()) is some(saved) and saved.record == record and {
+    spec used_before = (old self).used(record.family, saved.month)
+    spec used_after = @used(record.family, saved.month)
+    spec granted = family.included_minutes * 60
+    used_after == used_before + saved.included_seconds()
+      and used_after <= max(granted, used_before)
+      and (saved.bill is none or saved.bill?.allowance_left == max(granted - used_after, 0))
+  }
 
   month = plan.schedule.month_at(record.start.moment())
   used = @usage.get((record.family, month))?.seconds else 0
