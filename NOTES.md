@@ -21,3 +21,27 @@
 5. My call is priced by the longest prefix that matches, and is rounded up by less than an increment.
 6. A record waits only for a gap in its own family. It isn't lost while it waits, and a graceful
    shutdown lists it.
+
+## Other rules
+- Included minutes are used in billed seconds, and pay for the start of a call.
+- A call of 0 seconds is free. A fraction of a second in `start` is ignored in pricing.
+- Peak hours and months go by the plan's time zone, whatever offset `start` is written with. The
+  zones' rules are built in, so a change in the law needs a new build.
+- Peak hours are one stretch within a day, the same on each listed day. An `until` of 00:00 is the
+  end of the day.
+- A record is priced by the plan that's loaded when its turn comes. Its family and line are checked
+  when it arrives. If a family's minutes are cut to less than it has used, it has none left.
+- An unrated answer is final. To price that call after its prefix is added, send it under a new
+  number.
+- A record is the same one if its six fields have the same values. Other fields are ignored.
+- Phone numbers are 1 to 32 digits, with no `+`. A family's name is 1 to 64 letters, digits, `-` or
+  `_`. A call starts in the years 1970 to 9998.
+- A family may have 10,000 records waiting, and the server a million. A record that fills a gap is
+  never refused for that.
+- Answers are kept for good.
+- A line may have 4,096 bytes, and has 30 seconds to arrive. One that doesn't begin with `{`, even
+  an empty one, closes the connection.
+- A connection is closed after ten silent minutes, unless it's owed an answer.
+- A client may send 32 MB ahead of the replies that it has read. It's dropped if it reads nothing
+  for a minute while replies are backed up.
+- Connections get ten seconds to finish at a shutdown. The server then waits for its list to be read.
