@@ -54,7 +54,7 @@ record again is always safe, and is the way to fetch an answer that was missed.
 If a record is lost for good, fill its gap with a call of 0 seconds.
 
 ## What's proved
-- A call's destination is the longest prefix in the tariff that matches.
+- Looking up a number finds the longest prefix in the tariff that matches it.
 - A call is billed for whole increments, and for none that it didn't reach into.
 - A bill's items cover every second of the call once, and add up to its totals. Each item's paid
   seconds cost its band's rate, rounded down to 0.0001.
@@ -72,6 +72,7 @@ it's answered, and the minutes used equal those on the bills.
 The rest is only tested. That includes:
 - That the charges as a whole equal those of pricing in sequence. They're compared with a plain
   model, under shuffled and repeated records.
+- That each bill is made with the destination that was found for its record.
 - Which band and month a second falls in, also when the clocks change, and reading the plan.
 - The protocol, delivering answers, the shutdown's list, and surviving crashes and a failing disk.
 

@@ -285,3 +285,22 @@ test "a shutdown answers a record that's being saved, and doesn't list what that
     expect since.output() == "stopped with 0 records waiting\n"
   })
 }
+
+test "records at the ends of their ranges are taken, and those past them aren't" {
+  with_server(() => {
+    earliest = record("jones", 1, 604_800, start: "1970-01-01T00:00:00Z")
+    latest = record("jones", 2, 604_800, start: "9998-12-31T23:59:59.999Z")
+
+    // Any week has 50 peak hours and 118 others.
+    expect talk("a", "{json.encode(earliest)}\n") == ["priced jones 1 392.4000"]
+    expect talk("a", "{json.encode(latest)}\n") == ["priced jones 2 392.4000"]
+    expect talk("a", call("jones", Int.max_value(), 1)) == ["waiting jones {Int.max_value()} 3"]
+
+    valid = call("jones", 3, 77)
+    expect talk("b", valid.replace("2027", "1969")) == ["malformed 1"]
+    expect talk("b", valid.replace("2027", "9999")) == ["malformed 2"]
+    expect talk("b", valid.replace(":77}", ":604801}")) == ["malformed 3"]
+    expect talk("b", valid.replace(":3,", ":0,")) == ["malformed 4"]
+    expect talk("b", valid.replace(landline, "+44")) == ["malformed 5"]
+  })
+}
