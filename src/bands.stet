@@ -33,6 +33,38 @@ pub spec fn end_of_first(spans: [Span], count: Int) -> Int {
   if spans.get(count - 1) is some(last) { last.offset + last.seconds } else { 0 }
 }
 
+// Whether every clock in the world shows a year from 1969 to 9999, as it does during any call.
+pub spec fn is_in_calendar(unix_seconds: Int) -> Bool {
+  0 <= unix_seconds <= time.max_millis / 1_000 - 30 * day_seconds
+}
+
+// The band that a calendar and a clock on the wall give to a second. It shares none of the
+// arithmetic that splits a call.
+pub spec fn Schedule.wall_band(self, unix_seconds: Int) -> Band? {
+  opaque
+
+  if not is_in_calendar(unix_seconds) { return none }
+  wall = @zone.to_local(Moment.from_seconds(unix_seconds))
+  weekday: Weekday = match wall.date.weekday() {
+    1 => :mon
+    2 => :tue
+    3 => :wed
+    4 => :thu
+    5 => :fri
+    6 => :sat
+    else => :sun
+  }
+
+  is_peak = @peak.days.has(weekday)
+    and @peak.from * 1_000 <= wall.time.ms_since_midnight() < @peak.until * 1_000
+  if is_peak { :peak } else { :off_peak }
+}
+
+// Whether each of the `seconds` seconds from `start` on is in `band`.
+pub spec fn Schedule.is_all_in(self, band: Band, start: Int, seconds: Int) -> Bool {
+  every second in start..start + seconds { @wall_band(second) == band }
+}
+
 pub fn Schedule.month_at(self, moment: Moment) -> time.YearMonth {
   @zone.to_local(moment).date.year_month()
 }
@@ -42,9 +74,22 @@ pub fn Schedule.split(self, start: Int, seconds: CallSeconds) -> List<Span> {
   claim covers(result, seconds)
   claim every span in result { span.offset + span.seconds <= seconds }
 
+  // Each second is in its own band, and the call is split only where the band changes.
+  spec has_dates = is_in_calendar(start) and is_in_calendar(start + seconds)
+  claim if has_dates {
+    every span in result { @is_all_in(span.band, start + span.offset, span.seconds) }
+  }
+
+  claim every i in 1..result.size { result[i - 1].band != result[i].band }
+
   var spans = List<Span>(), offset = 0
   while offset < seconds {
     invariant offset <= seconds and covers(spans, offset)
+    invariant if has_dates {
+      every span in spans { @is_all_in(span.band, start + span.offset, span.seconds) }
+    }
+
+    invariant every i in 1..spans.size { spans[i - 1].band != spans[i].band }
 
     (band, lasts) = @band_from(start + offset)
     length = min(lasts, seconds - offset)
@@ -63,6 +108,9 @@ pub fn Schedule.split(self, start: Int, seconds: CallSeconds) -> List<Span> {
 // Returns the band at a time, and a number of seconds for which it's sure to last.
 fn Schedule.band_from(self, unix_seconds: Int) -> (Band, Int) {
   claim result.1 > 0
+  claim every second in unix_seconds..unix_seconds + result.1 {
+    if is_in_calendar(second) { @wall_band(second) == result.0 }
+  }
 
   moment = Moment.from_seconds(unix_seconds)
   local = unix_seconds + @zone.offset_at(moment).seconds

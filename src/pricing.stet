@@ -25,7 +25,9 @@ pub data Bill {
 }
 
 spec fn leads_to(item: Item, next: Item) -> Bool {
-  item.offset + item.seconds == next.offset and item.rounding_seconds == 0
+  item.offset + item.seconds == next.offset
+    and item.rounding_seconds == 0
+    and item.band != next.band
 }
 
 // Whether the seconds that aren't included cost their band's rate, less any fraction of a unit.
@@ -37,6 +39,12 @@ spec fn is_fairly_charged(item: Item, destination: Destination) -> Bool {
     and 60 * item.charge.units <= rate.units * paid_seconds < 60 * (item.charge.units + 1)
 }
 
+// Whether an item's included seconds are its share of the call's first `included_seconds`.
+spec fn is_included_from_start(item: Item, included_seconds: Int) -> Bool {
+  item.included_seconds
+    == min(max(included_seconds - item.offset, 0), item.seconds + item.rounding_seconds)
+}
+
 // `allowance` is the included seconds that the family has left. They pay for the start of the call.
 pub fn price(
   schedule: Schedule,
@@ -44,10 +52,18 @@ pub fn price(
   record: Record,
   allowance: Size,
 ) -> Bill {
+  claim result.prefix == destination.prefix and result.destination == destination.name
+
   // Every second of the call is in exactly one item, and only the last item has any rounding.
   claim result.items.sum(item => item.seconds) == record.seconds
   claim if result.items.first() is some(first) { first.offset == 0 }
   claim every i in 1..result.items.size { leads_to(result.items[i - 1], result.items[i]) }
+
+  // That item has the band that the second was spoken in.
+  spec start = record.start.moment().seconds()
+  claim every item in result.items {
+    item.seconds > 0 and schedule.is_all_in(item.band, start + item.offset, item.seconds)
+  }
 
   // The items add up to the bill's totals.
   claim result.billed_seconds == destination.increments.billed_seconds(record.seconds)
@@ -61,6 +77,9 @@ pub fn price(
     == if destination.is_included { min(allowance, result.billed_seconds) } else { 0 }
   claim result.included_seconds + result.allowance_left == allowance
 
+  // They pay for the start of the call: an item gets what's left of them where it begins.
+  claim every item in result.items { is_included_from_start(item, result.included_seconds) }
+
   // Nobody pays for a call that their minutes cover.
   claim if destination.is_included and allowance >= result.billed_seconds { result.charge == 0 }
 
@@ -73,6 +92,7 @@ pub fn price(
     invariant every i in 0..index {
       items[i].offset == spans[i].offset
         and items[i].seconds == spans[i].seconds
+        and items[i].band == spans[i].band
         and (i == spans.size - 1 or items[i].rounding_seconds == 0)
     }
 
@@ -81,6 +101,7 @@ pub fn price(
       == billed_by(spans, index, billed_seconds)
     invariant items.sum(item => item.included_seconds) + to_include == included_seconds
     invariant to_include == max(included_seconds - billed_by(spans, index, billed_seconds), 0)
+    invariant every item in items { is_included_from_start(item, included_seconds) }
     invariant if included_seconds == billed_seconds { items.sum(item => item.charge) == 0 }
 
     rounding_seconds = if index == spans.size - 1 { billed_seconds - record.seconds } else { 0 }
