@@ -1,4 +1,6 @@
 // The saved records, and the rules that every change to them has to follow.
+part state_terms
+
 import time
 import server/saved_state
 import server/store
@@ -83,9 +85,30 @@ pub fn State.submit_some(
 ) -> List<Refusal?> {
   claim if batch.size > 0 { 1 <= result.size <= batch.size }
 
+  // Each outcome is true, no record is lost or made up, and no answer changes.
+  spec was_valid = (old self).is_valid()
+  claim if was_valid { @is_valid() and @took_in(old self, plan, batch, result) }
+  claim @keeps_answers_of(old self)
+
+  // Records that are sent again change nothing.
+  spec are_repeats = every record in batch { (old self).known(record.id()) is not none }
+  claim if are_repeats { identical(self, old self) }
+
+  // No other family is touched.
+  claim every name: FamilyName {
+    if batch.all(record => record.family != name) { @leaves_alone(old self, name) }
+  }
+
   waiting_before = @waiting.size()
   var outcomes = List<Refusal?>()
-  for record in batch {
+  for done, record in batch {
+    invariant outcomes.size == done and @keeps_answers_of(old self)
+    invariant if was_valid { @is_valid() and @took_in(old self, plan, batch, outcomes) }
+    invariant if are_repeats { identical(self, old self) }
+    invariant every name: FamilyName {
+      if batch.all(each => each.family != name) { @leaves_alone(old self, name) }
+    }
+
     outcomes.push(@submit(plan, record))
     if waiting_before - @waiting.size() >= enough { break }
   }
@@ -117,12 +140,23 @@ pub fn State.submit(edit self, plan: Plan, record: Record, quotas: Quotas = Quot
       and identical(@usage, old @usage)
   }
 
+  // It's refused for having to wait only when a quota is full.
+  claim if result == :too_many_waiting {
+    (old @waiting).count_in(:under(record.family)) >= quotas.waiting_per_family
+      or (old @waiting).count_in(:all) >= quotas.waiting_in_all
+  }
+
   // No record is left waiting once its turn has come.
   claim if (old self).is_at_gap(record.family) { @is_at_gap(record.family) }
 
   // No answer changes, and no other family is touched.
   claim @keeps_answers_of(old self)
   claim @differs_only_in(old self, record.family)
+
+  // The outcome is true, and no other record is added, lost or replaced.
+  spec was_valid = (old self).is_valid()
+  claim if was_valid { @is_valid() and @has_records_of(old self, record.id()) }
+  claim if was_valid { @bears_out(old self, plan, record, result) }
 
   // This comes first, so that a record that's sent again is known even if the plan has changed.
   if @find_record(record.id()) is some(first) {
@@ -145,36 +179,6 @@ pub fn State.submit(edit self, plan: Plan, record: Record, quotas: Quotas = Quot
   none
 }
 
-spec fn State.known(self, id: RecordId) -> Record? {
-  @waiting.row(id) else @answers.row(id)?.record
-}
-
-spec fn State.used(self, name: FamilyName, month: time.YearMonth) -> Int {
-  @usage.row((name, month))?.seconds else 0
-}
-
-// Whether a family's next record has yet to arrive.
-spec fn State.is_at_gap(self, name: FamilyName) -> Bool {
-  @waiting.row((name, @next_number(name))) is none
-}
-
-spec fn State.keeps_answers_of(self, earlier: State) -> Bool {
-  every id: RecordId {
-    earlier.answers.row(id) is none or @answers.row(id) == earlier.answers.row(id)
-  }
-}
-
-// Whether every other family's turn, waiting records and minutes are as they were.
-spec fn State.differs_only_in(self, earlier: State, name: FamilyName) -> Bool {
-  (every other: FamilyName {
-    other == name or @turns.row(other) == earlier.turns.row(other)
-  })
-    and (every id: RecordId { id.0 == name or @waiting.row(id) == earlier.waiting.row(id) })
-    and every key: (FamilyName, time.YearMonth) {
-      key.0 == name or @usage.row(key) == earlier.usage.row(key)
-    }
-}
-
 fn State.find_record(self, id: RecordId) -> Record? {
   @waiting.get(id) else @answers.get(id)?.record
 }
@@ -187,8 +191,12 @@ fn State.has_room_to_wait(self, name: FamilyName, quotas: Quotas) -> Bool {
 fn State.price_waiting(edit self, plan: Plan, family: Family, name: FamilyName) {
   claim @is_at_gap(name) and @keeps_answers_of(old self) and @differs_only_in(old self, name)
 
+  spec was_in_order = (old self).is_in_order()
+  claim if was_in_order { @is_in_order() and @has_records_of(old self, none) }
+
   loop {
     invariant @keeps_answers_of(old self) and @differs_only_in(old self, name)
+    invariant if was_in_order { @is_in_order() and @has_records_of(old self, none) }
 
     id: RecordId = (name, @next_number(name))
     record = @waiting.get(id) else return
