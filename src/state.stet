@@ -1,5 +1,5 @@
 // The saved records, and the rules that every change to them has to follow.
-part state_terms
+part sequence, state_terms
 
 import time
 import server/saved_state
@@ -90,6 +90,9 @@ pub fn State.submit_some(
   claim if was_valid { @is_valid() and @took_in(old self, plan, batch, result) }
   claim @keeps_answers_of(old self)
 
+  // Each new answer is the one that pricing its family's records in sequence gives.
+  claim if was_valid { @is_priced_since(old self, plan) }
+
   // Records that are sent again change nothing.
   spec are_repeats = every record in batch { (old self).known(record.id()) is not none }
   claim if are_repeats { identical(self, old self) }
@@ -104,12 +107,18 @@ pub fn State.submit_some(
   for done, record in batch {
     invariant outcomes.size == done and @keeps_answers_of(old self)
     invariant if was_valid { @is_valid() and @took_in(old self, plan, batch, outcomes) }
+    invariant if was_valid { @is_priced_since(old self, plan) }
     invariant if are_repeats { identical(self, old self) }
     invariant every name: FamilyName {
       if batch.all(each => each.family != name) { @leaves_alone(old self, name) }
     }
 
+    spec before = self
     outcomes.push(@submit(plan, record))
+    prove if was_valid { @is_priced_since(old self, plan) } by {
+      pricing_chains(old self, before, self, plan)
+    }
+
     if waiting_before - @waiting.size() >= enough { break }
   }
 
@@ -157,6 +166,7 @@ pub fn State.submit(edit self, plan: Plan, record: Record, quotas: Quotas = Quot
   spec was_valid = (old self).is_valid()
   claim if was_valid { @is_valid() and @has_records_of(old self, record.id()) }
   claim if was_valid { @bears_out(old self, plan, record, result) }
+  claim if was_valid { @is_priced_since(old self, plan) }
 
   // This comes first, so that a record that's sent again is known even if the plan has changed.
   if @find_record(record.id()) is some(first) {
@@ -171,11 +181,21 @@ pub fn State.submit(edit self, plan: Plan, record: Record, quotas: Quotas = Quot
   if record.number > turn {
     if not @has_room_to_wait(record.family, quotas) { return :too_many_waiting }
     @waiting.insert(record.id(), record)
+    prove if was_valid { @usage_adds_up() } by { past_is_fixed(old self, self) }
     return none
   }
 
   @price(plan, family, record)
+  prove if was_valid { @usage_adds_up() and @is_priced_since(old self, plan) } by {
+    past_is_fixed(old self, self)
+  }
+
+  spec before = self
   @price_waiting(plan, family, record.family)
+  prove if was_valid { @is_priced_since(old self, plan) } by {
+    pricing_chains(old self, before, self, plan)
+  }
+
   none
 }
 
@@ -189,25 +209,41 @@ fn State.has_room_to_wait(self, name: FamilyName, quotas: Quotas) -> Bool {
 
 // Prices a family's waiting records, as far as its next gap.
 fn State.price_waiting(edit self, plan: Plan, family: Family, name: FamilyName) {
+  proved require plan.families.get(name) == family
+
   claim @is_at_gap(name) and @keeps_answers_of(old self) and @differs_only_in(old self, name)
 
-  spec was_in_order = (old self).is_in_order()
+  spec was_in_order = (old self).is_in_order() and (old self).usage_adds_up()
   claim if was_in_order { @is_in_order() and @has_records_of(old self, none) }
+  claim if was_in_order { @usage_adds_up() and @is_priced_since(old self, plan) }
 
   loop {
     invariant @keeps_answers_of(old self) and @differs_only_in(old self, name)
     invariant if was_in_order { @is_in_order() and @has_records_of(old self, none) }
+    invariant if was_in_order { @usage_adds_up() and @is_priced_since(old self, plan) }
 
+    spec before = self
     id: RecordId = (name, @next_number(name))
     record = @waiting.get(id) else return
     if record.id() != id { panic("a record waits under its own id") }
     @waiting.remove(id)
     @price(plan, family, record)
+    prove if was_in_order { @usage_adds_up() and @is_priced_since(before, plan) } by {
+      past_is_fixed(before, self)
+    }
+
+    prove if was_in_order { @is_priced_since(old self, plan) } by {
+      pricing_chains(old self, before, self, plan)
+    }
   }
 }
 
 fn State.price(edit self, plan: Plan, family: Family, record: Record) {
   proved require record.number == @next_number(record.family)
+  proved require plan.families.get(record.family) == family
+
+  claim @answers.row(record.id()) is some(saved)
+    and saved.is_priced_by(plan, (old self).used(record.family, saved.month))
 
   // The call uses what it can of the minutes that the family's earlier records left, and no more.
   claim @answers.row(record.id()) is some(saved) and saved.record == record and {

@@ -51,7 +51,7 @@ spec fn State.is_in_order(self) -> Bool {
 
 // What's true of a new state, and after every change.
 spec fn State.is_valid(self) -> Bool {
-  @is_in_order() and every name: FamilyName { @is_at_gap(name) }
+  @is_in_order() and @usage_adds_up() and every name: FamilyName { @is_at_gap(name) }
 }
 
 pub proof fn new_state_is_valid() { claim State.new().is_valid() }

@@ -1,0 +1,89 @@
+// What it means to price a family's records one at a time, by their numbers. None of this is built.
+part of state
+
+// Whether this is the plan's answer to its record, once the family has used `used` of the month's
+// included seconds.
+spec fn Answer.is_priced_by(self, plan: Plan, used: Int) -> Bool {
+  opaque
+
+  family = plan.families.get(@record.family) else return false
+  if used < 0 { return false }
+  left = max(family.included_minutes * 60 - used, 0)
+  @month == plan.schedule.zone.to_local(@record.start.moment()).date.year_month()
+    and match tariff.find_destination(plan.tariff, @record.dialed) {
+      some(destination) => @bill == pricing.price(plan.schedule, destination, @record, left)
+      none => @bill is none
+    }
+}
+
+// The included seconds on a family's bills for a month, from the records numbered below `number`.
+spec fn State.used_before(
+  self,
+  name: FamilyName,
+  month: time.YearMonth,
+  number: RecordNumber,
+) -> Int {
+  decreases number
+  claim result >= 0
+
+  if number == 1 { return 0 }
+  @used_before(name, month, number - 1) + @used_by((name, number - 1), month)
+}
+
+spec fn State.used_by(self, id: RecordId, month: time.YearMonth) -> Int {
+  answer = @answers.row(id) else return 0
+  if answer.month == month and answer.bill is some(bill) { bill.included_seconds } else { 0 }
+}
+
+// Whether the minutes that each family has used are the ones on its bills.
+spec fn State.usage_adds_up(self) -> Bool {
+  every name: FamilyName, month: time.YearMonth {
+    @used(name, month) == @used_before(name, month, @next_number(name))
+  }
+}
+
+// Whether each answer that's new since `earlier` is the plan's, from the minutes that the family's
+// lower-numbered records left.
+spec fn State.is_priced_since(self, earlier: State, plan: Plan) -> Bool {
+  every id: RecordId {
+    if earlier.answers.row(id) is none and @answers.row(id) is some(answer) {
+      answer.is_priced_by(plan, @used_before(id.0, answer.month, id.1))
+    }
+  }
+}
+
+// Later answers don't change what the records before a turn had used.
+proof fn past_is_fixed(earlier: State, later: State) {
+  require earlier.is_in_order() and later.keeps_answers_of(earlier)
+  claim every name: FamilyName, month: time.YearMonth, number: RecordNumber {
+    if number <= earlier.next_number(name) {
+      later.used_before(name, month, number) == earlier.used_before(name, month, number)
+    }
+  } by {
+    past_is_fixed_at(earlier, later, name, month, number)
+  }
+}
+
+proof fn past_is_fixed_at(
+  earlier: State,
+  later: State,
+  name: FamilyName,
+  month: time.YearMonth,
+  number: RecordNumber,
+) {
+  require earlier.is_in_order() and later.keeps_answers_of(earlier)
+  require number <= earlier.next_number(name)
+  decreases number
+  claim later.used_before(name, month, number) == earlier.used_before(name, month, number)
+
+  if number > 1 { past_is_fixed_at(earlier, later, name, month, number - 1) }
+}
+
+// So what's true of each change is true of any run of them.
+proof fn pricing_chains(first: State, second: State, third: State, plan: Plan) {
+  require second.is_in_order() and third.keeps_answers_of(second)
+  require second.is_priced_since(first, plan) and third.is_priced_since(second, plan)
+  claim third.is_priced_since(first, plan)
+
+  past_is_fixed(second, third)
+}
