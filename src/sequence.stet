@@ -87,3 +87,38 @@ proof fn pricing_chains(first: State, second: State, third: State, plan: Plan) {
 
   past_is_fixed(second, third)
 }
+
+// Two servers with one plan, which have been sent the same records for a family, give it the same
+// answers. It doesn't matter what order those came in, how often, or what other families sent.
+pub proof fn arrival_order_does_not_matter(one: State, other: State, plan: Plan, name: FamilyName) {
+  require one.is_valid() and one.is_priced_since(State.new(), plan)
+  require other.is_valid() and other.is_priced_since(State.new(), plan)
+  require every number: RecordNumber { one.known((name, number)) == other.known((name, number)) }
+
+  claim one.next_number(name) == other.next_number(name)
+  claim every number: RecordNumber {
+    one.answers.row((name, number)) == other.answers.row((name, number))
+  } by {
+    if number < one.next_number(name) { agree_before(one, other, plan, name, number + 1) }
+  }
+
+  prove one.known((name, one.next_number(name))) is none
+  prove other.known((name, other.next_number(name))) is none
+}
+
+proof fn agree_before(one: State, other: State, plan: Plan, name: FamilyName, end: RecordNumber) {
+  require one.is_valid() and one.is_priced_since(State.new(), plan)
+  require other.is_valid() and other.is_priced_since(State.new(), plan)
+  require every number: RecordNumber { one.known((name, number)) == other.known((name, number)) }
+  require end <= one.next_number(name) and end <= other.next_number(name)
+  decreases end
+
+  claim end == 1 or one.answers.row((name, end - 1)) == other.answers.row((name, end - 1))
+  claim every month: time.YearMonth {
+    one.used_before(name, month, end) == other.used_before(name, month, end)
+  }
+
+  if end == 1 { return }
+  agree_before(one, other, plan, name, end - 1)
+  prove one.known((name, end - 1)) == other.known((name, end - 1))
+}

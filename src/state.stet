@@ -93,6 +93,9 @@ pub fn State.submit_some(
   // Each new answer is the one that pricing its family's records in sequence gives.
   claim if was_valid { @is_priced_since(old self, plan) }
 
+  // No family gets more minutes than the plan has.
+  claim @keeps_to_minutes(old self, plan)
+
   // Records that are sent again change nothing.
   spec are_repeats = every record in batch { (old self).known(record.id()) is not none }
   claim if are_repeats { identical(self, old self) }
@@ -108,6 +111,7 @@ pub fn State.submit_some(
     invariant outcomes.size == done and @keeps_answers_of(old self)
     invariant if was_valid { @is_valid() and @took_in(old self, plan, batch, outcomes) }
     invariant if was_valid { @is_priced_since(old self, plan) }
+    invariant @keeps_to_minutes(old self, plan)
     invariant if are_repeats { identical(self, old self) }
     invariant every name: FamilyName {
       if batch.all(each => each.family != name) { @leaves_alone(old self, name) }
@@ -158,9 +162,10 @@ pub fn State.submit(edit self, plan: Plan, record: Record, quotas: Quotas = Quot
   // No record is left waiting once its turn has come.
   claim if (old self).is_at_gap(record.family) { @is_at_gap(record.family) }
 
-  // No answer changes, and no other family is touched.
+  // No answer changes, no other family is touched, and this one stays within its minutes.
   claim @keeps_answers_of(old self)
   claim @differs_only_in(old self, record.family)
+  claim @keeps_to_minutes(old self, plan)
 
   // The outcome is true, and no other record is added, lost or replaced.
   spec was_valid = (old self).is_valid()
@@ -212,6 +217,7 @@ fn State.price_waiting(edit self, plan: Plan, family: Family, name: FamilyName) 
   proved require plan.families.get(name) == family
 
   claim @is_at_gap(name) and @keeps_answers_of(old self) and @differs_only_in(old self, name)
+  claim @keeps_to_minutes(old self, plan)
 
   spec was_in_order = (old self).is_in_order() and (old self).usage_adds_up()
   claim if was_in_order { @is_in_order() and @has_records_of(old self, none) }
@@ -219,6 +225,7 @@ fn State.price_waiting(edit self, plan: Plan, family: Family, name: FamilyName) 
 
   loop {
     invariant @keeps_answers_of(old self) and @differs_only_in(old self, name)
+    invariant @keeps_to_minutes(old self, plan)
     invariant if was_in_order { @is_in_order() and @has_records_of(old self, none) }
     invariant if was_in_order { @usage_adds_up() and @is_priced_since(old self, plan) }
 

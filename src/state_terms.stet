@@ -9,6 +9,14 @@ spec fn State.used(self, name: FamilyName, month: time.YearMonth) -> Int {
   @usage.row((name, month))?.seconds else 0
 }
 
+// Whether no family has got its minutes back since `earlier`, or gone past those that `plan` gives.
+spec fn State.keeps_to_minutes(self, earlier: State, plan: Plan) -> Bool {
+  every name: FamilyName, month: time.YearMonth {
+    granted = 60 * (plan.families.get(name)?.included_minutes else 0)
+    earlier.used(name, month) <= @used(name, month) <= max(granted, earlier.used(name, month))
+  }
+}
+
 // Whether a family's next record has yet to arrive.
 spec fn State.is_at_gap(self, name: FamilyName) -> Bool {
   @waiting.row((name, @next_number(name))) is none
