@@ -72,6 +72,13 @@ pub State is saved_state.Stored {
       total: usage => usage.seconds,
     )
     tx.guard_rule("the minutes that are used are the ones on the bills", usage_adds_up)
+
+    // No change can break those rules, or leave a state that the claims below don't cover. Being
+    // valid includes that the minutes add up.
+    if not tx.skips_proof {
+      proved require if before.is_valid() { after.is_valid() }
+      proved require if before.is_valid() { answers_are_final and only_in_turn and none_is_dropped }
+    }
   }
 }
 
