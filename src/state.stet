@@ -287,6 +287,20 @@ fn State.price(edit self, plan: Plan, family: Family, record: Record) {
 
 pub fn State.next_number(self, name: FamilyName) -> RecordNumber { @turns.get(name)?.number else 1 }
 
-pub fn State.waiting_ids(self) -> List<RecordId> { @waiting.all().keys() }
+pub fn State.waiting_ids(self) -> List<RecordId> {
+  // It lists every waiting record once, and no other.
+  claim every id: RecordId { result.has(id) == (@waiting.row(id) is not none) }
+  claim result.size == @waiting.count_in(:all)
 
-pub fn State.answer(self, id: RecordId) -> Answer? { @answers.get(id) }
+  @waiting.all().keys()
+}
+
+pub fn State.answer(self, id: RecordId) -> Answer? {
+  // A record has its own answer just when its turn has passed, which is how owed.stet tells.
+  claim result == @answers.row(id)
+  claim if @is_valid() {
+    if id.1 < @next_number(id.0) { result?.record.id() == id } else { result is none }
+  }
+
+  @answers.get(id)
+}
