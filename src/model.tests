@@ -1,102 +1,246 @@
-// Compares the saved state with a plain model, which prices each family's records in sequence, one
-// second at a time. The model is written from the spec and plan.json, and calls none of the code.
+// A plain model, which prices each family's records in sequence, one second at a time. It's written
+// from the spec and NOTES.md, and calls none of the code. It gives each answer as the line that a
+// client should get, so that every field is compared.
 import time
-import ./helpers { record, sample_plan }
-import ./records { Record }
+import tzdata
+import ./helpers { plan_from, record }
+import ./protocol
+import ./records { CallSeconds, PhoneNumber, Record, RecordNumber, max_call_seconds }
 import ./state { State }
 
-// plan.json's destinations, with their rates in ten-thousandths.
-table Place | dialed: Str    | peak: Int | off_peak: Int | first: Int | next: Int | is_included: Bool {
-  america   | "12125550100"  | 4_000     | 2_000         | 60         | 60        | false
-  landline  | "442079460000" | 600       | 300           | 30         | 6         | true
-  mobile    | "447700900123" | 1_000     | 600           | 1          | 1         | true
-  premium   | "449098790000" | 15_000    | 15_000        | 60         | 60        | false
+// `change` is when the clocks change, and `month_end` is a local midnight. Samoa skipped a Friday.
+pub table Region | zone_name: Str        | change: Str            | month_end: Str {
+  london_spring  | "Europe/London"       | "2027-03-28T01:00:00Z" | "2027-01-01T00:00:00Z"
+  london_fall    | "Europe/London"       | "2027-10-31T01:00:00Z" | "2027-06-30T23:00:00Z"
+  new_york       | "America/New_York"    | "2027-11-07T06:00:00Z" | "1970-01-01T05:00:00Z"
+  lord_howe      | "Australia/Lord_Howe" | "2027-10-02T15:30:00Z" | "2028-02-29T13:00:00Z"
+  samoa          | "Pacific/Apia"        | "2011-12-30T10:00:00Z" | "2011-12-31T10:00:00Z"
 }
 
-// Each is a minute before an edge, in winter, when London's clocks show UTC.
-table Occasion | start: Str {
-  peak_begins  | "2027-01-08T07:59:00Z"
-  peak_ends    | "2027-01-08T17:59:00Z"
-  saturday     | "2027-01-09T07:59:00Z"
-  month_ends   | "2027-01-31T23:59:00Z"
-  next_month   | "2027-02-01T07:59:00Z"
+// Each prefix starts with the one before it.
+const prefixes = ["4", "44", "447", "4479"]
+
+pub table Callee | dialed: PhoneNumber {
+  matches_all    | "447900900123"
+  matches_three  | "447700900123"
+  matches_two    | "442079460000"
+  is_a_prefix    | "44"
+  matches_one    | "4930901820"
+  matches_none   | "14479"
+}
+
+// What one prefix costs. The rates are in ten-thousandths.
+pub data Deal { peak: u16, off_peak: u16, first: Step, next: Step, is_included: Bool }
+pub type Step = Int where 1 <= it <= 90
+
+// A plan. The peak hours begin after `opens` times 5 minutes.
+pub data Prices {
+  region: Region,
+  days_off: List<Day>,
+  opens: u8,
+  stays_open: u8,
+  deals: [Deal; 4],
+  withdrawn: Slot?,  // A prefix that the plan leaves out.
+  smith_minutes: u8,
+  jones_minutes: u8,
+}
+
+pub type Slot = Int where 0 <= it < 4
+pub type Day = mon | tue | wed | thu | fri | sat | sun
+
+fn Prices.from(self) -> Int { Int(@opens) * 300 }
+
+fn Prices.until(self) -> Int { min(@from() + (Int(@stays_open) + 1) * 420, 86_400) }
+
+fn money(units: Int) -> Text { "{units / 10_000}.{(units % 10_000).zero_pad(4)}" }
+
+fn clock(seconds: Int) -> Text {
+  "{(seconds / 3_600 % 24).zero_pad(2)}:{(seconds / 60 % 60).zero_pad(2)}"
+}
+
+// The plan's file.
+pub fn Prices.json(self) -> Text {
+  var destinations = List<Text>()
+  for slot, deal in @deals {
+    if @withdrawn == slot { continue }
+    destinations.push(
+      "\{\"prefix\":\"{prefixes[slot]}\",\"name\":\"place {slot}\","
+        + "\"peak_rate\":{money(deal.peak)},\"off_peak_rate\":{money(deal.off_peak)},"
+        + "\"increments\":\{\"first\":{deal.first},\"next\":{deal.next}},"
+        + "\"is_included\":{deal.is_included}}"
+    )
+  }
+
+  days = Day.all.filter(day => not @days_off.has(day)).map(day => "\"{day.name}\"")
+  """
+    \{"time_zone":"{@region.zone_name}","destinations":[{destinations.join(",")}],
+    "peak":\{"days":[{days.join(",")}],"from":"{clock(@from())}","until":"{clock(@until())}"},
+    "families":[
+    \{"name":"smith","included_minutes":{@smith_minutes},"lines":["447700900001","447700900002"]},
+    \{"name":"jones","included_minutes":{@jones_minutes},"lines":["447700900003"]}]}
+    """
+}
+
+// A call begins `lead` seconds before an edge. The peak hours are those just after the month's end.
+pub data Call { callee: Callee, edge: Edge, lead: u8, length: Length }
+pub type Edge = peak_begins | peak_ends | month_ends | clocks_change
+pub type Length = seconds(u8) | minutes(u8)
+
+pub fn Call.record(self, prices: Prices, is_smith: Bool, number: RecordNumber) -> Record {
+  midnight = time.parse(prices.region.month_end) else panic("bad time")
+  edge = match @edge {
+    :peak_begins => midnight + 1s * prices.from()
+    :peak_ends => midnight + 1s * prices.until()
+    :month_ends => midnight
+    :clocks_change => time.parse(prices.region.change) else panic("bad time")
+  }
+
+  seconds: CallSeconds = match @length {
+    :seconds(count) => Int(count)
+    :minutes(count) => Int(count) * 60
+  }
+
+  family = if is_smith { "smith" } else { "jones" }
+  record(family, number, seconds, @callee.dialed, "{edge - 1s * Int(@lead) + 999ms}")
+}
+
+// The answers so far, and what they've used of each family's months.
+pub type Model {
+  pub readonly answers: Map<(Text, Int), Text> = Map(),
+  used: Map<(Text, Text), Int> = Map(),
+}
+
+pub fn Model.new() -> Model { Model {} }
+
+// A stretch of a call in one band.
+data Stretch { offset: Int, is_peak: Bool, spoken: Int = 0, added: Int = 0, included: Int = 0 }
+
+// Answers a record. The caller gives each family's in sequence.
+pub fn Model.price(edit self, prices: Prices, sent: Record) {
+  id = "\"family\":\"{sent.family}\",\"number\":{sent.number}"
+  matches = List
+    .filled_by(4, slot => slot)
+    .filter(slot => prices.withdrawn != slot and sent.dialed.starts_with(prefixes[slot]))
+  slot = matches.last() else {
+    @answers[(sent.family, sent.number)] = "\{\"status\":\"unrated\",{id}}"
+    return
+  }
+
+  deal = prices.deals[slot]
+  var billed = 0
+  while billed < sent.seconds {
+    billed += if billed == 0 { deal.first } else { deal.next }
+  }
+
+  zone = tzdata.load(prices.region.zone_name) else panic("no such zone")
+  month = zone.format("%Y-%m", sent.start.moment())
+  granted =
+    60 * Int(if sent.family == "smith" { prices.smith_minutes } else { prices.jones_minutes })
+  edit used = @used.get_or_insert((sent.family, month), 0)
+
+  var stretches = List<Stretch>()
+  for second in 0..billed {
+    wall = zone.to_local(sent.start.moment() + 1s * min(second, sent.seconds - 1))
+    is_peak = not prices.days_off.has(Day.all[wall.date.weekday() - 1])
+      and prices.from() <= wall.time.ms_since_midnight() / 1_000 < prices.until()
+    if stretches.last()?.is_peak != is_peak { stretches.push(Stretch { offset: second, is_peak }) }
+
+    edit stretch = stretches[stretches.size - 1]
+    if second < sent.seconds { stretch.spoken += 1 } else { stretch.added += 1 }
+    if deal.is_included and used < granted {
+      used += 1
+      stretch.included += 1
+    }
+  }
+
+  line = "\{\"status\":\"priced\",{id},\"month\":\"{month}\",\"prefix\":\"{prefixes[slot]}\","
+    + "\"destination\":\"place {slot}\",\"billed_seconds\":{billed},"
+    + "\"included_seconds\":{stretches.sum(each => each.included)},"
+    + "\"allowance_left\":{max(granted - used, 0)},"
+    + "\"charge\":{money(stretches.sum(each => each.charge(deal)))},"
+    + "\"items\":[{stretches.map(each => each.json(deal)).join(",")}]}"
+  @answers[(sent.family, sent.number)] = line
+}
+
+fn Stretch.rate(self, deal: Deal) -> Int {
+  if @is_peak { deal.peak } else { deal.off_peak }
+}
+
+fn Stretch.charge(self, deal: Deal) -> Int { @rate(deal) * (@spoken + @added - @included) / 60 }
+
+fn Stretch.json(self, deal: Deal) -> Text {
+  "\{\"offset\":{@offset},\"band\":\"{if @is_peak { "peak" } else { "off_peak" }}\","
+    + "\"seconds\":{@spoken},\"rounding_seconds\":{@added},\"included_seconds\":{@included},"
+    + "\"rate\":{money(@rate(deal))},\"charge\":{money(@charge(deal))}}"
+}
+
+fn answer_line(state: State, sent: Record) -> Text? {
+  protocol.answered(try state.answer(sent.id())).line().trim_suffix("\n") + ""
 }
 
 // `arrival` orders the records as they're sent, and `repeat` is when it's sent again.
-data Call {
-  is_smith: Bool,
-  place: Place,
-  occasion: Occasion,
-  seconds: u8,
-  arrival: u8,
-  repeat: u8?,
-}
+data Sending { call: Call, is_smith: Bool, arrival: u8, repeat: u8? }
+type Few = Int where 1 <= it <= 4
 
-fn is_peak(moment: Moment) -> Bool {
-  time.date(moment).weekday() <= 5 and 8 <= time.time_of_day(moment).hour < 18
-}
-
-// Returns the charge, and takes what the call uses from `allowance`.
-fn model_charge(call: Call, start: Moment, edit allowance: Int) -> Int {
-  var billed = 0
-  while billed < call.seconds {
-    billed += if billed == 0 { call.place.first } else { call.place.next }
-  }
-
-  // These are sixty times the charges. A call this short has one part in each band at most.
-  var peak = 0, off_peak = 0
-  for second in 0..billed {
-    if call.place.is_included and allowance > 0 {
-      allowance -= 1
-    } else if is_peak(start + 1s * min(second, Int(call.seconds) - 1)) {
-      peak += call.place.peak
-    } else {
-      off_peak += call.place.off_peak
-    }
-  }
-
-  peak / 60 + off_peak / 60
-}
-
-test "in any order and with any repeats, the charges are those of pricing in sequence" (
-  calls: List<Call>,
+test "in any order, batches and repeats, the answers are those of pricing in sequence" (
+  prices: Prices,
+  sendings: List<Sending>,
+  batch_size: Few,
+  enough: Few,
 ) {
-  var allowances = Map<(Bool, Int), Int>(), counts = Map<Bool, Int>()
-  var expected = List<(Record, Int)>(), arrivals = List<(u8, Record)>()
-  for call in calls {
-    counts.increment(call.is_smith)
-    sent = record(
-      if call.is_smith { "smith" } else { "jones" },
-      counts[call.is_smith],
-      call.seconds,
-      call.place.dialed,
-      call.occasion.start,
-    )
-    start = sent.start.moment()
-    monthly = if call.is_smith { 120 } else { 0 }
-    edit allowance = allowances.get_or_insert((call.is_smith, time.date(start).month), monthly)
-    expected.push((sent, model_charge(call, start, edit allowance)))
-
-    arrivals.push((call.arrival, sent))
-    if call.repeat is some(arrival) { arrivals.push((arrival, sent)) }
+  var model = Model(), records = List<Record>(), arrivals = List<(u8, Record)>()
+  for sending in sendings {
+    number = sendings[..records.size].count(each => each.is_smith == sending.is_smith) + 1
+    sent = sending.call.record(prices, sending.is_smith, number)
+    model.price(prices, sent)
+    records.push(sent)
+    arrivals.push((sending.arrival, sent))
+    if sending.repeat is some(arrival) { arrivals.push((arrival, sent)) }
   }
 
-  plan = sample_plan()
-  var state = State.new(), arrived = Set<(Text, Int)>()
-  for (_, sent) in arrivals.sorted_by(((arrival, _)) => arrival) {
-    expect state.submit(plan, sent) is none
-    arrived.add((sent.family, sent.number))
+  plan = plan_from(prices.json())
+  queue = arrivals.sorted_by(((arrival, _)) => arrival).map(((_, sent)) => sent)
+  var state = State.new(), done = 0
+  while done < queue.size {
+    outcomes = state.submit_some(plan, queue[done..].first_items(batch_size), enough)
+    expect outcomes.all(outcome => outcome is none)
+    done += outcomes.size
 
     // A record has its answer as soon as it and the earlier ones in its family have arrived.
-    var is_due = true
-    for number in 1..=calls.size {
-      is_due = is_due and arrived.has((sent.family, number))
-      expect (state.answer((sent.family, number)) is not none) == is_due
+    arrived = Set.of(queue[..done].map(sent => sent.id()))
+    for sent in records {
+      is_due = records.all(
+        other => other.family != sent.family
+          or other.number > sent.number
+          or arrived.has(other.id())
+      )
+      expect (state.answer(sent.id()) is not none) == is_due
+      expect state.waiting_ids().has(sent.id()) == (arrived.has(sent.id()) and not is_due)
     }
   }
 
-  expect state.waiting_ids().is_empty()
-  for (sent, charge) in expected {
-    expect state.answer((sent.family, sent.number))?.bill?.charge.units == charge
+  for sent in records {
+    expect answer_line(state, sent) == model.answers[(sent.family, sent.number)]
   }
+}
+
+test "a week-long call over a change of the clocks gets the model's answer" {
+  deal = Deal { peak: 601, off_peak: 307, first: 45, next: 60, is_included: true }
+  prices = Prices {
+    region: each(Region.all),
+    days_off: [:wed],
+    opens: 18,  // The peak hours begin at 01:30, which some of the changes skip or repeat.
+    stays_open: 99,
+    deals: [deal; 4],
+    withdrawn: none,
+    smith_minutes: 255,
+    jones_minutes: 0,
+  }
+
+  call = Call { callee: :matches_two, edge: :clocks_change, lead: 200, length: :seconds(0) }
+  sent = Record { ..call.record(prices, true, 1), seconds: max_call_seconds }
+  var state = State.new(), model = Model()
+  model.price(prices, sent)
+  expect state.submit(plan_from(prices.json()), sent) is none
+  expect answer_line(state, sent) == model.answers[("smith", 1)]
 }
