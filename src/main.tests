@@ -6,17 +6,15 @@ import server/scenarios {
   write_bytes, write_bytes_until, write_file,
 }
 import ./helpers { landline, plan_json, record }
-import ./records { CallSeconds, FamilyName, PhoneNumber, RecordNumber }
+import ./model { Call, Model, Prices }
+import ./records { CallSeconds, FamilyName, PhoneNumber, Record, RecordId, RecordNumber }
 
 with scenarios
 
+const flags = ["--listen", "127.0.0.1:8090", "--plan", "plan.json"]
+
 fn with_server(scenario: fn()) {
-  scenarios.run(
-    main,
-    settings: ["--listen", "127.0.0.1:8090", "--plan", "plan.json"],
-    files: [("plan.json", plan_json)],
-    scenario,
-  )
+  scenarios.run(main, settings: flags, files: [("plan.json", plan_json)], scenario)
 }
 
 // The line for an off-peak call.
@@ -303,4 +301,147 @@ test "records at the ends of their ranges are taken, and those past them aren't"
     expect talk("b", valid.replace(":3,", ":0,")) == ["malformed 4"]
     expect talk("b", valid.replace(landline, "+44")) == ["malformed 5"]
   })
+}
+
+// With few clients and numbers, the steps often meet the same record. One that `is_altered` has
+// another call under its number.
+type Client = Int where 0 <= it < 3
+type Number = Int where 1 <= it <= 4
+data Pick { is_smith: Bool, number: Number, is_altered: Bool }
+type Step = send(Client, Pick, Pick?) | hang_up(Client) | lose_power | restart_with_other_plan
+type Steps = List<Step> where it.size <= 24
+
+// What the server should know. `owed` has each record that a client sent and has no answer to.
+type Ledger {
+  model: Model = Model(),
+  records: Map<RecordId, Record> = Map(),
+  owed: List<(Client, RecordId)> = [],
+}
+
+fn Ledger.missing(self, family: FamilyName) -> RecordNumber {
+  @model.answers.count((id, _) => id.0 == family) + 1
+}
+
+fn Ledger.notice(self, status: Str, id: RecordId) -> Text {
+  "\{\"status\":\"{status}\",\"family\":\"{id.0}\",\"number\":{id.1},"
+    + "\"missing\":{@missing(id.0)}}"
+}
+
+// Takes in records that arrive together, and returns what their sender is told before any answer.
+fn Ledger.receive(edit self, prices: Prices, client: Client, batch: [Record]) -> List<Text> {
+  for sent in batch {
+    if not @records.has(sent.id()) { @records[sent.id()] = sent }
+    while @records.get((sent.family, @missing(sent.family))) is some(due) {
+      @model.price(prices, due)
+    }
+  }
+
+  var notices = List<Text>()
+  for sent in batch {
+    if @records[sent.id()] != sent {
+      notices.push(
+        "\{\"status\":\"refused\",\"family\":\"{sent.family}\",\"number\":{sent.number},"
+          + `"reason":"conflict"}`
+      )
+      continue
+    }
+
+    @owed.push((client, sent.id()))
+    if sent.number > @missing(sent.family) { notices.push(@notice("waiting", sent.id())) }
+  }
+
+  notices
+}
+
+fn Ledger.owed_to(self, client: Client) -> List<RecordId> {
+  @owed.filter(((to, _)) => to == client).map(((_, id)) => id).sorted()
+}
+
+// Returns the answers that a client is due, which it's then no longer owed.
+fn Ledger.deliver(edit self, client: Client) -> List<Text> {
+  answers = @owed_to(client).filter_map(id => @model.answers.get((id.0, id.1)))
+  @owed = @owed.filter(((to, id)) => to != client or id.1 >= @missing(id.0))
+  answers
+}
+
+fn Ledger.still_waiting(self, ids: [RecordId]) -> List<Text> {
+  Set.of(ids.filter(id => id.1 > @missing(id.0)))
+    .keys()
+    .sorted()
+    .map(id => @notice("still_waiting", id))
+}
+
+// Only the order within a family is promised.
+fn by_family(lines: [Text]) -> List<Text> { lines.sorted_by(line => line.contains("smith")) }
+
+fn hear(client: Client, text: Str) -> List<Text> {
+  send("client-{client}", text).lines().map(line => line + "")
+}
+
+// Stops the server, and checks what it tells each client and the operator.
+fn check_shutdown(ledger: Ledger) {
+  since = checkpoint()
+  send_sigterm()
+  for client in 0..3 {
+    expect hear(client, "")
+      == ledger.still_waiting(ledger.owed_to(client)) + [`{"status":"closing","reason":"shutdown"}`]
+  }
+
+  listed = ledger.still_waiting(ledger.records.keys())
+  expect since.output().lines().map(line => line + "")
+    == ["stopped with {listed.size.with_noun("record", "records")} waiting"] + listed
+  expect since.exit_codes() == [0]
+}
+
+test "every client is told just what the model says, through hang-ups, crashes and new plans" (
+  plans: [Prices; 2],
+  calls: [Call; 5],
+  steps: Steps,
+) {
+  scenarios.run(main, settings: flags, files: [("plan.json", plans[0].json())], () => {
+    var ledger = Ledger {}, plan = 0
+    for client in 0..3 { expect hear(client, "").is_empty() }
+    for step in steps {
+      match step {
+        :send(client, first, second) => {
+          picks: List<Pick> = if second is some(other) { [first, other] } else { [first] }
+          batch = picks.map(
+            pick => calls[if pick.is_altered { 0 } else { pick.number }].record(
+              plans[0],
+              pick.is_smith,
+              pick.number,
+            )
+          )
+          notices = ledger.receive(plans[plan], client, batch)
+          heard = hear(client, batch.map(sent => "{json.encode(sent)}\n").join(""))
+          expect by_family(heard) == by_family(notices + ledger.deliver(client))
+        }
+        :hang_up(client) => {
+          close("client-{client}")
+          ledger.owed.retain(((to, _)) => to != client)
+        }
+        :lose_power => {
+          power_loss()
+          reconnect(edit ledger)
+        }
+        :restart_with_other_plan => {
+          check_shutdown(ledger)
+          plan = 1 - plan
+          write_file("plan.json", plans[plan].json())
+          reconnect(edit ledger)
+        }
+      }
+
+      for client in 0..3 { expect by_family(hear(client, "")) == ledger.deliver(client) }
+    }
+
+    check_shutdown(ledger)
+  })
+}
+
+// Starts the server again. Its clients are new ones, who are owed nothing.
+fn reconnect(edit ledger: Ledger) {
+  for client in 0..3 { close("client-{client}") }
+  ledger.owed.clear()
+  start([])
 }
