@@ -161,6 +161,71 @@ test "whatever fails, no minute is used twice, and no answer changes" {
   })
 }
 
+test "whatever fails, a record that's said to be waiting isn't lost" {
+  with_server(() => {
+    heard = simulate(() => talk("unlucky", call("smith", 2, 90)))
+    expect talk("retry", call("smith", 1, 90)) == ["priced smith 1 0.0000"]
+
+    // Another call under its number shows whether it was kept, without sending it again.
+    probe = talk("retry", call("smith", 2, 60))
+    if heard.has("waiting smith 2 1") {
+      expect probe == ["refused smith 2 conflict"]
+    } else {
+      expect probe == ["refused smith 2 conflict"] or probe == ["priced smith 2 0.0150"]
+    }
+  })
+}
+
+test "whatever fails, an answer that one client hears when another fills its gap is final" {
+  with_server(() => {
+    expect talk("early", call("smith", 2, 90)) == ["waiting smith 2 1"]
+    heard = simulate(() => {
+      _ = send("unlucky", call("smith", 1, 90))
+      talk("early", "")
+    })
+
+    // If the gap was still open, a shorter call would fill it, and leave the second one free.
+    was_filled = talk("retry", call("smith", 1, 30)) == ["refused smith 1 conflict"]
+    answer = if was_filled { "priced smith 2 0.0300" } else { "priced smith 2 0.0000" }
+    expect talk("retry", call("smith", 2, 90)) == [answer]
+    expect heard.all(reply => reply.starts_with("closing") or (was_filled and reply == answer))
+  })
+}
+
+test "a record is the same one however it's written, and another if any of its fields differs" {
+  with_server(() => {
+    line = call("smith", 1, 77)
+    first = send("a", line)
+    expect send("a", line.replace("12:00:00Z", "17:30:00.000+05:30")) == first
+    expect send("a", line.replace(":77}\n", ":77, \"note\": [1]}\r\n")) == first
+
+    for (original, other) in [
+      ("900001", "900002"),
+      (landline, "4420"),
+      (":00Z", ":00.5Z"),
+      (":77}", ":78}"),
+    ] {
+      expect talk("a", line.replace(original, other)) == ["refused smith 1 conflict"]
+    }
+  })
+}
+
+test "a record that was taken in is still honored after its line or family leaves the plan" {
+  with_server(() => {
+    waiting = "{json.encode(Record { ..record("smith", 2, 90), line: "447700900002" })}\n"
+    expect talk("a", waiting) == ["waiting smith 2 1"]
+    first = send("a", call("jones", 1, 60))
+
+    power_loss()
+    write_file("plan.json", plan_json.replace("jones", "brown").replace("900002", "900009"))
+    start([])
+    expect send("b", call("jones", 1, 60)) == first
+    expect talk("b", call("jones", 2, 60)) == ["refused jones 2 unknown_family"]
+    expect talk("b", call("smith", 1, 90) + waiting)
+      == ["priced smith 1 0.0000", "priced smith 2 0.0300"]
+  })
+}
+
 test "a call to a number that no prefix matches is unrated, and takes its turn" {
   with_server(() => {
     expect talk("a", call("smith", 1, 60, "999") + call("smith", 2, 120))
@@ -210,6 +275,49 @@ test "a line that's too long closes the connection" {
   with_server(() => {
     expect talk("a", "\{{" ".repeat(5_000)}}\n") == ["closing line_too_long"]
   })
+}
+
+// Opens connection "a", and has it be owed an answer in one run and not in the other.
+fn open_owed_or_not() { expect talk("a", call("smith", each(1, 2), 60)).size == 1 }
+
+test "a line may have 4,096 bytes and no more, whether or not an answer is owed" {
+  with_server(() => {
+    open_owed_or_not()
+    (line, ending) = (call("jones", 1, 60).trim() + "", each("\n", "\r\n"))
+    expect talk("a", line.pad_end(4_096) + ending) == ["priced jones 1 0.0300"]
+    expect talk("a", line.pad_end(4_097) + ending) == ["closing line_too_long"]
+  })
+}
+
+test "a line has 30 seconds to arrive, whether or not an answer is owed" {
+  with_server(() => {
+    open_owed_or_not()
+    line = call("jones", 1, 60)
+    expect talk("a", line[..10]).is_empty()
+    wait(25s)
+    expect talk("a", line[10..]) == ["priced jones 1 0.0300"]
+
+    expect talk("a", line[..10]).is_empty()
+    wait(25s)
+    expect talk("a", line[10..20]).is_empty()
+    wait(5s)
+    expect talk("a", "") == ["closing idle"]
+  })
+}
+
+test "half a line doesn't hold up an answer, or the list at a shutdown" {
+  with_server(() => {
+    expect talk("a", call("jones", 2, 60) + call("jones", 4, 60) + "\{")
+      == ["waiting jones 2 1", "waiting jones 4 1"]
+    expect talk("b", call("jones", 1, 60)) == ["priced jones 1 0.0300"]
+    expect talk("a", "") == ["priced jones 2 0.0300"]
+    send_sigterm()
+    expect talk("a", "") == ["still_waiting jones 4 3", "closing shutdown"]
+  })
+}
+
+test "an empty line closes the connection" {
+  with_server(() => { expect talk("a", "\n") == ["closing not_json"] })
 }
 
 test "a record that can't be saved gets no answer" {
