@@ -392,6 +392,22 @@ test "a shutdown answers a record that's being saved, and doesn't list what that
   })
 }
 
+test "a shutdown lists the waiting records while the disk is full, and not one that wasn't saved" {
+  with_server(() => {
+    expect talk("a", call("jones", 2, 60)) == ["waiting jones 2 1"]
+    set_disk_fault(:full)
+    expect talk("b", call("jones", each(1, 3), 60)) == ["closing store_down"]
+
+    since = checkpoint()
+    send_sigterm()
+    expect talk("a", "") == ["still_waiting jones 2 1", "closing shutdown"]
+    expect since.output().lines() == [
+      "stopped with 1 record waiting",
+      `{"status":"still_waiting","family":"jones","number":2,"missing":1}`,
+    ]
+  })
+}
+
 test "records at the ends of their ranges are taken, and those past them aren't" {
   with_server(() => {
     earliest = record("jones", 1, 604_800, start: "1970-01-01T00:00:00Z")

@@ -89,6 +89,28 @@ def check_slow_operator(server):
     assert server.wait(30) == 0
 
 
+def check_client_that_never_reads(server):
+    """Its replies back up. That holds up neither another client nor the shutdown's list."""
+    with connect() as deaf:
+        deaf.sendall(call("b", 5) + call("a", 1) * 100_000)
+        assert send_and_close(call("b", 1)) == ["priced b 1"]
+        time.sleep(2)
+        server.terminate()
+        listed = server.stdout.read().splitlines()
+
+    assert listed[0] == "stopped with 5,003 records waiting", listed[:1]
+    assert [summary(line) for line in listed[-2:]] == ["still_waiting b 3", "still_waiting b 5"]
+    assert server.wait(30) == 0
+
+
+def check_full_quota(_server):
+    """Family a has 5,001 records waiting, and its gap is at 2."""
+    replies = send_and_close(b"".join(call("a", number) for number in range(5_004, 10_004)))
+    assert [reply for reply in replies if "refused" in reply] == ["refused a 10003 too_many_waiting"]
+    assert send_and_close(call("a", 2)) == ["priced a 2"]
+    assert send_and_close(call("a", 10_003)) == ["priced a 10003"]
+
+
 def with_server(*checks):
     server = subprocess.Popen(
         [os.environ["PROGRAM"], "--listen", f"127.0.0.1:{PORT}", "--plan", "plan.json"],
@@ -105,3 +127,5 @@ with open("plan.json", "w") as file:
     json.dump(PLAN, file)
 with_server(check_half_close, check_shutdown_under_load)
 with_server(check_slow_operator)
+with_server(check_client_that_never_reads)
+with_server(check_full_quota)
