@@ -79,7 +79,6 @@ pub fn Owed.take_answered(edit self, state: State) -> List<RecordId> {
 
   var answered = List<RecordId>()
   for family, edit numbers in @numbers {
-    invariant is_each_family_in_order(answered)
     invariant every id: RecordId {
       if id.1 < state.next_number(id.0) and not _rest.has(id.0) {
         answered.count_of(id) == (old self).times(id) and @times(id) == 0
@@ -147,8 +146,6 @@ fn move_below(
 
     answered.push((family, number))
   }
-
-  proof heap_root_is_minimum(numbers.items(), (a, b) => a < b)
 }
 
 fn is_first_answered(state: State, family: FamilyName, numbers: Heap<RecordNumber>) -> Bool {

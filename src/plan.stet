@@ -96,9 +96,7 @@ fn index_destinations(destinations: [Destination]) -> Tariff {
   claim if succeeds { is_tariff_of(result, destinations) }
 
   var by_prefix: Tariff = Map()
-  for done, destination in destinations {
-    invariant is_tariff_of(by_prefix, destinations[..done])
-
+  for destination in destinations {
     if by_prefix.has(destination.prefix.bytes) {
       fail settings.invalid("destinations", "the prefix {destination.prefix} is listed twice")
     }
@@ -113,9 +111,7 @@ fn index_families(families: [Family]) -> Map<Text, Family> {
   claim if succeeds { are_families_of(result, families) }
 
   var by_name = Map<Text, Family>(), lines = Set<Text>()
-  for done, family in families {
-    invariant are_families_of(by_name, families[..done])
-
+  for family in families {
     if by_name.has(family.name) {
       fail settings.invalid("families", "the name {family.name} is listed twice")
     }

@@ -101,7 +101,6 @@ pub fn price(
       == billed_by(spans, index, billed_seconds)
     invariant items.sum(item => item.included_seconds) + to_include == included_seconds
     invariant to_include == max(included_seconds - billed_by(spans, index, billed_seconds), 0)
-    invariant every item in items { is_included_from_start(item, included_seconds) }
     invariant if included_seconds == billed_seconds { items.sum(item => item.charge) == 0 }
 
     rounding_seconds = if index == spans.size - 1 { billed_seconds - record.seconds } else { 0 }

@@ -101,9 +101,6 @@ pub proof fn arrival_order_does_not_matter(one: State, other: State, plan: Plan,
   } by {
     if number < one.next_number(name) { agree_before(one, other, plan, name, number + 1) }
   }
-
-  prove one.known((name, one.next_number(name))) is none
-  prove other.known((name, other.next_number(name))) is none
 }
 
 proof fn agree_before(one: State, other: State, plan: Plan, name: FamilyName, end: RecordNumber) {
@@ -120,5 +117,4 @@ proof fn agree_before(one: State, other: State, plan: Plan, name: FamilyName, en
 
   if end == 1 { return }
   agree_before(one, other, plan, name, end - 1)
-  prove one.known((name, end - 1)) == other.known((name, end - 1))
 }

@@ -232,9 +232,11 @@ fn State.price_waiting(edit self, plan: Plan, family: Family, name: FamilyName) 
 
   loop {
     invariant @keeps_answers_of(old self) and @differs_only_in(old self, name)
-    invariant @keeps_to_minutes(old self, plan)
-    invariant if was_in_order { @is_in_order() and @has_records_of(old self, none) }
-    invariant if was_in_order { @usage_adds_up() and @is_priced_since(old self, plan) }
+
+    // The state is valid between records, except that the next one may be here already.
+    invariant if was_in_order {
+      @is_in_order() and @usage_adds_up() and @is_priced_since(old self, plan)
+    }
 
     spec before = self
     id: RecordId = (name, @next_number(name))
@@ -244,10 +246,6 @@ fn State.price_waiting(edit self, plan: Plan, family: Family, name: FamilyName) 
     @price(plan, family, record)
     prove if was_in_order { @usage_adds_up() and @is_priced_since(before, plan) } by {
       past_is_fixed(before, self)
-    }
-
-    prove if was_in_order { @is_priced_since(old self, plan) } by {
-      pricing_chains(old self, before, self, plan)
     }
   }
 }
