@@ -33,7 +33,10 @@
   when it arrives. If a family's minutes are cut to less than it has used, it has none left.
 - An unrated answer is final. To price that call after its prefix is added, send it under a new
   number.
-- A record is the same one if its six fields have the same values. Other fields are ignored.
+- If a family leaves the plan, its waiting records go on waiting, since the record that would fill
+  their gap is refused.
+- A record is the same one if its six fields have the same values. Other fields are ignored. `start`
+  is compared as an instant, with its fraction of a second and without its offset.
 - Phone numbers are 1 to 32 digits, with no `+`. A family's name is 1 to 64 letters, digits, `-` or
   `_`. A call starts in the years 1970 to 9998.
 - A family may have 10,000 records waiting, and the server a million. A record that fills a gap is

@@ -54,27 +54,63 @@ record again is always safe, and is the way to fetch an answer that was missed.
 If a record is lost for good, fill its gap with a call of 0 seconds.
 
 ## What's proved
-- Looking up a number finds the longest prefix in the tariff that matches it.
+**The plan**
+- A plan that loads has just the time zone, peak hours, destinations and families that were read
+  from its file. A number's destination is the one there with the longest prefix that matches.
+
+**One call's bill**
 - A call is billed for whole increments, and for none that it didn't reach into.
-- A bill's items cover every second of the call once, and add up to its totals. Each item's paid
-  seconds cost its band's rate, rounded down to 0.0001.
-- Included minutes pay for all of a call that they can, and a call that they cover is free. Pricing
-  a record never takes its family past the month's minutes.
-- A record is priced only when its number is its family's next. A new record with that number, from
-  one of the family's lines, is answered at once, and the family is left waiting only on a gap.
-- A record that's sent again, or refused, changes nothing. No record changes an earlier answer, or
-  another family's turn, waiting records or minutes.
+- The items cover every second of the call once, each in the band that the plan's local clock gave
+  that second, also when the clocks change. A call is split only where the band changes.
+- The items add up to the bill's totals. Each one's paid seconds cost its band's rate, rounded down
+  to 0.0001.
+- Included minutes pay for all of a call that they can, from its start. A call that they cover is
+  free.
 
-These take the store's tables on trust. Four rules are checked on every change, and nothing is saved
-if one is broken: an answer never changes, it's made only in its turn, a waiting record stays until
-it's answered, and the minutes used equal those on the bills.
+**Each batch of records that a connection saves**
+- Each new answer has the bill for its record's destination, from the minutes that the family's
+  lower-numbered records left in the local month in which the call began. It's unrated only if no
+  prefix matches. So under one plan, a family's answers depend only on which of its records were
+  accepted, and not on their order, their repeats or other families' records.
+- The minutes that a family has used are the ones on its bills, and no batch takes them past the
+  plan's.
+- A record that's accepted is saved, and is never lost or replaced. It has its answer as soon as
+  its family's earlier records are all there, and until then it waits.
+- A record is refused only for a reason that's true, and never if the same one was saved before.
+  One that's sent again, or refused, changes nothing.
+- No answer ever changes, and a family with no record in the batch isn't touched.
 
-The rest is only tested. That includes:
-- That the charges as a whole equal those of pricing in sequence. They're compared with a plain
-  model, under shuffled and repeated records.
-- That each bill is made with the destination that was found for its record.
-- Which band and month a second falls in, also when the clocks change, and reading the plan.
-- The protocol, delivering answers, the shutdown's list, and surviving crashes and a failing disk.
+**Who is told what**
+- Of the answers that a connection is owed, it takes just those that are ready, each as often as
+  it's owed, and each family's in order. It keeps the rest, and its list for `still_waiting` has
+  each of those once.
+- The list that a shutdown takes from the store has every waiting record once, and no other.
+
+### Where the proofs stop
+They cover the calls that return, and don't rule out a panic, which saves nothing of its change.
+They take the store's tables and the time zones' rules on trust. Those about batches start from a
+valid state. A new store is proved to be valid, and every change to leave it so, but that isn't
+checked of the files at startup.
+
+Four rules are also checked on every change, and nothing is saved if one is broken: an answer never
+changes, it's made only in its turn, a waiting record stays until it's answered, and the minutes
+used equal those on the bills. It's proved that the first three checks never fail. The fourth rule
+is proved as it's stated above, but not in the form that's checked.
+
+### What's only tested
+- Reading JSON, both the plan's and a record's, and writing replies. That a good plan loads, and
+  that one which lists a prefix, a family or a line twice doesn't.
+- That a connection submits the records that it read, counts an answer as owed for each one that's
+  accepted, wakes when one is ready, and sends what it takes. That a shutdown prints its list.
+- That a client hears only of what's on disk, and that it survives a crash or a failing disk.
+- The limits on a line, the time limits for a line and a silent client, and the quota of 10,000.
+
+A plain model, which prices one second at a time, is compared with every field of the answers, on
+generated plans in four time zones. It's also compared with all that three clients and the operator
+hear, through repeats, conflicts, hang-ups, power failures and changes of plan.
+
+Nothing tests the quota of a million at its real size, the 32 MB that a client may send ahead,
+dropping a client that reads nothing for a minute, or `closing` because the server is `busy`.
 
 On four cores that it shared with its clients, the server priced 300,000 shuffled records from 50
 connections in 22 seconds (test/load.py).
