@@ -392,6 +392,42 @@ test "a shutdown answers a record that's being saved, and doesn't list what that
   })
 }
 
+// Sends each piece after a pause, until the server closes the connection. Returns all its replies.
+fn stream(connection: Str, pieces: [Text], pause: Duration) -> List<Text> {
+  var heard = List<u8>()
+  for index, piece in pieces {
+    timeout = if index == pieces.size - 1 { 30s } else { pause }
+    reply = write_bytes_until(connection, piece, timeout, _ => false)
+    heard.append(reply.bytes())
+    if reply.is_closed() { break }
+  }
+
+  heard.utf8_lossy().lines().map(line => summary(line))
+}
+
+fn stop_after(delay: Duration) {
+  wait(delay)
+  send_sigterm()
+}
+
+test "a client that goes on sending through a shutdown is told that it's a shutdown" {
+  with_server(() => {
+    set_disk_fault(:slow(700ms))
+    calls = List.filled_by(60, i => call("jones", i + 1, 60))
+    (replies, _) = tasks.all(() => stream("a", calls, 300ms), () => stop_after(1s))
+    expect replies.last() == "closing shutdown"
+  })
+}
+
+test "a shutdown lists a client's waiting records while its last one is stuck on a slow disk" {
+  with_server(() => {
+    expect talk("a", call("smith", 2, 60)) == ["waiting smith 2 1"]
+    set_disk_fault(:slow(12s))
+    (replies, _) = tasks.all(() => stream("a", [call("jones", 1, 60)], 0s), () => stop_after(100ms))
+    expect replies == ["still_waiting smith 2 1", "closing shutdown"]
+  })
+}
+
 test "a shutdown lists the waiting records while the disk is full, and not one that wasn't saved" {
   with_server(() => {
     expect talk("a", call("jones", 2, 60)) == ["waiting jones 2 1"]
