@@ -428,6 +428,56 @@ test "a shutdown lists a client's waiting records while its last one is stuck on
   })
 }
 
+// What a client is doing when the server is stopped. It sends its family's records in 40 pieces,
+// which may end partway through a line, and with `has_gap` it leaves out the first record.
+data Traffic { has_gap: Bool, piece_size: PieceSize, pause: Tenths }
+type PieceSize = Int where 1 <= it <= 300
+type Tenths = Int where 1 <= it <= 20  // Of a second.
+
+fn Traffic.run(self, family: FamilyName) -> List<Text> {
+  lines = List.filled_by(120, i => call(family, i + if @has_gap { 2 } else { 1 }, 0)).join("")
+  pieces = List.filled_by(40, i => lines[i * @piece_size..(i + 1) * @piece_size] + "")
+  stream(family, pieces, 100ms * @pause)
+}
+
+test "whatever clients are sending, a shutdown accounts to them for each record that it saved" (
+  traffic: [Traffic; 2],
+  sync: Tenths,
+  stop: Tenths,
+) {
+  families: List<FamilyName> = ["jones", "smith"]
+  with_server(() => {
+    for family in families { expect talk(family, "").is_empty() }
+    set_disk_fault(:slow(100ms * sync), optional: true)
+    since = checkpoint()
+    (heard, _) = tasks.all(
+      () => tasks.map_index(2, i => traffic[i].run(families[i])),
+      () => stop_after(100ms * stop),
+    )
+    listed = since.output().lines()[1..].map(line => summary(line))
+    expect listed == heard.join([]).filter(reply => reply.starts_with("still_waiting"))
+
+    set_disk_fault(:ok)
+    start([])
+    for i, family in families {
+      saved = heard[i].count(reply => reply.starts_with("priced") or reply.starts_with("waiting"))
+      account = if traffic[i].has_gap {
+        ["waiting", "still_waiting"].flat_map(
+          status => List.filled_by(saved, at => "{status} {family} {at + 2} 1")
+        )
+      } else {
+        List.filled_by(saved, at => "priced {family} {at + 1} 0.0000")
+      }
+
+      expect heard[i] == account + ["closing shutdown"]
+
+      // The next record wasn't saved, so another call can have its number.
+      unsaved = saved + if traffic[i].has_gap { 2 } else { 1 }
+      expect not talk("later", call(family, unsaved, 1))[0].starts_with("refused")
+    }
+  })
+}
+
 test "a shutdown lists the waiting records while the disk is full, and not one that wasn't saved" {
   with_server(() => {
     expect talk("a", call("jones", 2, 60)) == ["waiting jones 2 1"]
