@@ -47,4 +47,6 @@
 - A connection is closed after ten silent minutes, unless it's owed an answer.
 - A client may send 32 MB ahead of the replies that it has read. It's dropped if it reads nothing
   for a minute while replies are backed up.
-- Connections get ten seconds to finish at a shutdown. The server then waits for its list to be read.
+- Connections get ten seconds to finish at a shutdown, and records are taken for the first three.
+  Later ones aren't saved, answered or listed, so they have to be sent again. The server then waits
+  for its list to be read.

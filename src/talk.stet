@@ -9,6 +9,7 @@ import ./owed { Owed }
 import ./plan { Plan }
 import ./protocol { ClosingReason }
 import ./records { Record, RecordId }
+import ./shutdown
 import ./state { State, database }
 
 const max_line_size = 4_096
@@ -22,7 +23,7 @@ const max_read_ahead = 32 << 20
 pub const options: listener.Options = listener.Options {
   idle_timeout: 10m,
   request_read_timeout: 30s,
-  shutdown_timeout: 10s,
+  shutdown_timeout: shutdown.timeout,
   files_per_connection: 0,
   memory_per_connection: 256 << 10,
   limits: tasks.Limits { cpu: :per_slice(10s), memory: 512 << 20 },
@@ -39,9 +40,16 @@ pub fn handle_connection(edit connection: listener.Connection, plan: Plan) {
 
 fn serve_records(edit connection: listener.Connection, plan: Plan) -> ClosingReason {
   var owed = Owed()
-  take_records(edit connection, plan, edit owed) catch listener.EndReason(end) {
+  take_records(edit connection, plan, edit owed) catch failure {
+    end = match failure {
+      listener.EndReason(reason) => reason
+      // The end of a shutdown's time interrupts a wait for the store, which isn't at fault.
+      error.Error(_) if tasks.is_canceled() => listener.EndReason.draining
+      error.Error(store_failure) => fail store_failure
+    }
+
     if end is :draining | :closed {
-      send_last_news(edit connection, edit owed)
+      as_cleanup(() => send_last_news(edit connection, edit owed))
 
       // A client that has closed only its sending side is still reading.
       if end is :closed and connection.buffered_size() > 0 { return :unfinished_line }
@@ -61,6 +69,7 @@ fn take_records(edit connection: listener.Connection, plan: Plan, edit owed: Owe
   loop {
     send_answers(edit connection, edit owed, database.state())
     first = read_line_or_answer(edit connection, owed) else continue
+    shutdown.check_intake()
     batch = read_batch(edit connection, first, edit input_line)
     send(edit connection, batch.complaints)
     submit(edit connection, plan, batch.records, edit owed)
@@ -125,6 +134,7 @@ fn has_line(connection: listener.Connection) -> Bool {
 fn submit(edit connection: listener.Connection, plan: Plan, records: [Record], edit owed: Owed) {
   var done = 0
   while done < records.size {
+    shutdown.check_intake()
     rest = records[done..]
     outcomes = database.change(rules.no_caller(), (state, _) => state.submit_some(plan, rest))
     done += outcomes.size
