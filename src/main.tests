@@ -428,6 +428,16 @@ test "a shutdown lists a client's waiting records while its last one is stuck on
   })
 }
 
+test "a shutdown takes a record that came before it, from a client that's owed an answer" {
+  with_server(() => {
+    set_disk_fault(:slow(500ms))
+    calls = [call("jones", 2, 60), call("jones", 3, 60)]
+    (replies, _) = tasks.all(() => stream("a", calls, 100ms), () => stop_after(300ms))
+    expect replies.last_items(3)
+      == ["still_waiting jones 2 1", "still_waiting jones 3 1", "closing shutdown"]
+  })
+}
+
 // What a client is doing when the server is stopped. It sends its family's records in 40 pieces,
 // which may end partway through a line, and with `has_gap` it leaves out the first record.
 data Traffic { has_gap: Bool, piece_size: PieceSize, pause: Tenths }
