@@ -11,6 +11,7 @@ import server/saved_state
 import server/saved_state_disk
 import ./plan { Plan, load }
 import ./protocol
+import ./shutdown
 import ./state { database }
 import ./talk
 
@@ -28,6 +29,7 @@ fn serve(address: net.Address, plan: Plan) {
     port => Console.line("listening on {address.line_with_port(port)}"),
     connection => talk.handle_connection(edit connection, plan),
     talk.send_goodbye,
+    background: shutdown.close_intake_in_time,
   )
   if not has_listened { tasks.quit(1) }
   list_waiting()

@@ -419,6 +419,14 @@ test "a client that goes on sending through a shutdown is told that it's a shutd
   })
 }
 
+test "a line that ends too late in a shutdown isn't taken, though no other client was active" {
+  with_server(() => {
+    line = call("jones", 1, 60)
+    (replies, _) = tasks.all(() => stream("a", [line[..9], line[9..]], 9s), () => stop_after(1s))
+    expect replies == ["closing shutdown"]
+  })
+}
+
 test "a shutdown lists a client's waiting records while its last one is stuck on a slow disk" {
   with_server(() => {
     expect talk("a", call("smith", 2, 60)) == ["waiting smith 2 1"]

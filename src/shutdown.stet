@@ -1,25 +1,32 @@
 // How a shutdown's time is spent. Connections go on taking records for the first part of it, and
 // have the rest to tell their clients which of those are still waiting.
+import tasks
 import server/listener
 
 pub const timeout = 10s
+pub const poll = 500ms  // How often to look for a shutdown.
 const intake_time = 3s
 
-pub shared port Intake = Cutoff { is_past }
-default Intake = Cutoff {}
+shared port Intake = Gate { is_open, close }
+default Intake = Gate {}
 
-// The connections share one, since under load each may be seconds late to notice the shutdown.
-pub type Cutoff { noticed: MonotonicTime? = none }
+type Gate { is_closed: Bool = false }
 
-fn Cutoff.is_past(edit self, now: MonotonicTime) -> Bool {
-  noticed = @noticed else now
-  @noticed = noticed
-  now - noticed >= intake_time
+fn Gate.is_open(self) -> Bool { not @is_closed }
+
+fn Gate.close(edit self) { @is_closed = true }
+
+// This runs beside the connections, since any of them may be seconds late to notice a shutdown.
+pub fn close_intake_in_time() {
+  while not listener.is_draining() {
+    if tasks.sleep(poll) is not :woke { return }
+  }
+
+  _ = tasks.sleep(intake_time)
+  Intake.close()
 }
 
 // Fails once it's too late in a shutdown to take more records.
 pub fn check_intake() {
-  if listener.is_draining() and Intake.is_past(Clock.monotonic()) {
-    fail listener.EndReason.draining
-  }
+  if not Intake.is_open() { fail listener.EndReason.draining }
 }

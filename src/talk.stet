@@ -15,7 +15,6 @@ import ./state { State, database }
 const max_line_size = 4_096
 const max_batch_size = 500
 const replies_per_write = 100
-const shutdown_poll = 500ms
 
 // A client may send this many bytes more while it isn't reading its replies.
 const max_read_ahead = 32 << 20
@@ -118,7 +117,7 @@ fn read_line_or_answer(edit connection: listener.Connection, owed: Owed) -> List
   news = database.watch(state => owed.has_answered(state))
   while not has_line(connection) and connection.buffered_size() <= max_line_size + 1 {
     if listener.is_draining() { fail listener.EndReason.draining }
-    event = connection.wait_for_more_input_or(news.key, shutdown_poll, () => news.is_due())
+    event = connection.wait_for_more_input_or(news.key, shutdown.poll, () => news.is_due())
     if event is :condition_met { return none }
   }
 
