@@ -451,17 +451,26 @@ test "a shutdown takes a record that came before it, from a client that's owed a
 data Traffic { has_gap: Bool, piece_size: PieceSize, pause: Tenths }
 type PieceSize = Int where 1 <= it <= 300
 type Tenths = Int where 1 <= it <= 20  // Of a second.
+type ManyTenths = Int where 1 <= it <= 80
 
-fn Traffic.run(self, family: FamilyName) -> List<Text> {
+fn Traffic.pieces(self, family: FamilyName) -> List<Text> {
   lines = List.filled_by(120, i => call(family, i + if @has_gap { 2 } else { 1 }, 0)).join("")
-  pieces = List.filled_by(40, i => lines[i * @piece_size..(i + 1) * @piece_size] + "")
-  stream(family, pieces, 100ms * @pause)
+  List.filled_by(40, i => lines[i * @piece_size..(i + 1) * @piece_size] + "")
 }
 
-test "whatever clients are sending, a shutdown accounts to them for each record that it saved" (
+fn Traffic.run(self, family: FamilyName) -> List<Text> {
+  stream(family, @pieces(family), 100ms * @pause)
+}
+
+// The records that it has surely sent by then. A scene may add a tenth of a second to each pause.
+fn Traffic.sent_before(self, family: FamilyName, time: ManyTenths) -> Int {
+  @pieces(family).first_items(time.ceil_div(@pause + 1)).join("").count("\n")
+}
+
+test "whatever clients are sending, a shutdown saves what came before it, and accounts for all it saved" (
   traffic: [Traffic; 2],
   sync: Tenths,
-  stop: Tenths,
+  stop: ManyTenths,
 ) {
   families: List<FamilyName> = ["jones", "smith"]
   with_server(() => {
@@ -488,6 +497,7 @@ test "whatever clients are sending, a shutdown accounts to them for each record 
       }
 
       expect heard[i] == account + ["closing shutdown"]
+      expect saved >= traffic[i].sent_before(family, stop)
 
       // The next record wasn't saved, so another call can have its number.
       unsaved = saved + if traffic[i].has_gap { 2 } else { 1 }
