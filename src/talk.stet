@@ -116,9 +116,10 @@ fn read_line_or_answer(edit connection: listener.Connection, owed: Owed) -> List
   // dead client.
   news = database.watch(state => owed.has_answered(state))
   while not has_line(connection) and connection.buffered_size() <= max_line_size + 1 {
-    if listener.is_draining() { fail listener.EndReason.draining }
+    shutdown.check_intake()
     event = connection.wait_for_more_input_or(news.key, shutdown.poll, () => news.is_due())
     if event is :condition_met { return none }
+    if event is :timed_out and listener.is_draining() { fail listener.EndReason.draining }
   }
 
   connection.read_line(max_line_size)
