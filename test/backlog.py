@@ -64,7 +64,22 @@ def overtake(holder, _other, turn):
     holder.send([(BACKLOG + turn, 1)], "priced")
 
 
-JOBS = [overtake]
+def overtake_from_other_client(_holder, other, turn):
+    other.send([(BACKLOG + ROUNDS + turn, 1)], "priced")
+
+
+def repeat(holder, _other, turn):
+    holder.send([(BACKLOG + ROUNDS + turn, 1)], "priced")
+
+
+def wait_for_other_client(holder, other, turn):
+    family = BACKLOG + 2 * ROUNDS + turn
+    holder.send([(family, 2)], "waiting")
+    other.send([(family, 1)], "priced")
+    holder.hear([(family, 2)], "priced")
+
+
+JOBS = [overtake, overtake_from_other_client, repeat, wait_for_other_client]
 
 
 def check(families, clients):
@@ -91,4 +106,6 @@ def check(families, clients):
 
 with open("plan.json", "w") as file:
     json.dump(PLAN, file)
-check(families=BACKLOG, clients=1)
+for families in (10, BACKLOG):
+    for clients in (500, 20, 1):
+        check(families, clients)
