@@ -147,6 +147,27 @@ test "clients that send one family's records at once are charged as if they took
   })
 }
 
+// One of the Joneses' calls, as made by the family whose name and only line are `family`.
+fn numbered_call(family: Int, number: RecordNumber) -> Text {
+  call("jones", number, 60).replace("jones", "{family}").replace("447700900003", "{family}")
+}
+
+test "a client that's owed answers in over a thousand families gets each as its gap is filled" {
+  families =
+    List.filled_by(1_003, i => "\{\"name\":\"{i}\",\"included_minutes\":0,\"lines\":[\"{i}\"]},")
+  plan = plan_json.replace(`"families": [`, `"families": [` + families.join(""))
+  scenarios.run(main, settings: flags, files: [("plan.json", plan)], () => {
+    expect final_replies("a", List.filled_by(1_003, i => numbered_call(i, 2)).join("")).is_empty()
+
+    // Partway through, the client is down to a thousand families.
+    for i in 0..6 {
+      expect talk("a", call("jones", 1, 60)) == ["priced jones 1 0.0300"]
+      expect talk("b", numbered_call(i, 1)) == ["priced {i} 1 0.0300"]
+      expect talk("a", "") == ["priced {i} 2 0.0300"]
+    }
+  })
+}
+
 // This runs many times, each with a different fault inside `simulate`: a crash, a power loss, a
 // full disk or a failed sync, at each write and sync in turn.
 test "whatever fails, no minute is used twice, and no answer changes" {

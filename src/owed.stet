@@ -64,11 +64,19 @@ pub fn Owed.has_answered(self, state: State) -> Bool {
   @numbers.any((family, numbers) => is_first_answered(state, family, numbers))
 }
 
-// Removes the records that have their answers, and returns each family's in order.
-pub fn Owed.take_answered(edit self, state: State) -> List<RecordId> {
+pub fn Owed.family_count(self) -> Size { @numbers.size }
+
+pub fn Owed.families(self) -> Set<FamilyName> {
+  claim every id: RecordId { @times(id) == 0 or result.has(id.0) }
+
+  Set.of(@numbers.keys())
+}
+
+// Removes these families' records that have their answers, and returns each family's in order.
+pub fn Owed.take_answered(edit self, state: State, families: Set<FamilyName>) -> List<RecordId> {
   // Each answer is handed over as often as it was owed, and the rest are still owed.
   claim every id: RecordId {
-    if id.1 < state.next_number(id.0) {
+    if families.has(id.0) and id.1 < state.next_number(id.0) {
       result.count_of(id) == (old self).times(id) and @times(id) == 0
     } else {
       result.count_of(id) == 0 and @times(id) == (old self).times(id)
@@ -78,21 +86,22 @@ pub fn Owed.take_answered(edit self, state: State) -> List<RecordId> {
   claim is_each_family_in_order(result)
 
   var answered = List<RecordId>()
-  for family, edit numbers in @numbers {
+  for family in families {
     invariant every id: RecordId {
-      if id.1 < state.next_number(id.0) and not _rest.has(id.0) {
+      if families.has(id.0) and not _rest.has(id.0) and id.1 < state.next_number(id.0) {
         answered.count_of(id) == (old self).times(id) and @times(id) == 0
       } else {
         answered.count_of(id) == 0 and @times(id) == (old self).times(id)
       }
     }
 
-    invariant every _, left in @numbers { is_heap(left.items(), (a, b) => a < b) }
+    invariant every _, left in @numbers { left.size > 0 and is_heap(left.items(), (a, b) => a < b) }
 
+    edit numbers = @numbers.get(family) else continue
     move_below(state.next_number(family), family, edit numbers, edit answered)
+    if numbers.is_empty() { _ = @numbers.swap_remove(family) }
   }
 
-  @numbers.retain((_, numbers) => not numbers.is_empty())
   answered
 }
 

@@ -14,7 +14,7 @@ import ./tariff
 pub data Quotas { waiting_per_family: Size = 10_000, waiting_in_all: Size = 1_000_000 }
 
 pub type State {
-  turns: store.Table<FamilyName, Turn> = store.Table(),
+  turns: store.Table<FamilyName, Turn> = store.Table(max_key_bytes: 100, max_history: 10_000),
   waiting: store.Table<RecordId, Record> = store.Table(),
 
   // These only grow, so they're on disk.
@@ -284,6 +284,16 @@ fn State.price(edit self, plan: Plan, family: Family, record: Record) {
 }
 
 pub fn State.next_number(self, name: FamilyName) -> RecordNumber { @turns.get(name)?.number else 1 }
+
+// A count that goes up whenever a family's turn moves.
+pub fn State.moves(self) -> Int { @turns.watch_position() }
+
+// The families whose turns have moved since that count was `moves`, or none if that's too long ago.
+pub fn State.moved_since(self, moves: Int) -> Set<FamilyName>? {
+  var families = Set<FamilyName>()
+  is_complete = @turns.edits_since(moves, (family, _) => { _ = families.add(family) })
+  if is_complete { families } else { none }
+}
 
 pub fn State.waiting_ids(self) -> List<RecordId> {
   // It lists every waiting record once, and no other.

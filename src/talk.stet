@@ -5,7 +5,7 @@ import tasks
 import server/listener
 import server/rules
 import server/store
-import ./owed { Owed }
+import ./lookout { Lookout }
 import ./plan { Plan }
 import ./protocol { ClosingReason }
 import ./records { Record, RecordId }
@@ -38,8 +38,8 @@ pub fn handle_connection(edit connection: listener.Connection, plan: Plan) {
 }
 
 fn serve_records(edit connection: listener.Connection, plan: Plan) -> ClosingReason {
-  var owed = Owed()
-  take_records(edit connection, plan, edit owed) catch failure {
+  var lookout = Lookout()
+  take_records(edit connection, plan, edit lookout) catch failure {
     end = match failure {
       listener.EndReason(reason) => reason
       // The end of a shutdown's time interrupts a wait for the store, which isn't at fault.
@@ -48,7 +48,7 @@ fn serve_records(edit connection: listener.Connection, plan: Plan) -> ClosingRea
     }
 
     if end is :draining | :closed {
-      as_cleanup(() => send_last_news(edit connection, edit owed))
+      as_cleanup(() => send_last_news(edit connection, edit lookout))
 
       // A client that has closed only its sending side is still reading.
       if end is :closed and connection.buffered_size() > 0 { return :unfinished_line }
@@ -58,20 +58,20 @@ fn serve_records(edit connection: listener.Connection, plan: Plan) -> ClosingRea
     fail end
   }
 
-  send_answers(edit connection, edit owed, database.state())
+  send_answers(edit connection, edit lookout, database.state())
   :not_json
 }
 
 // Returns at a line that isn't JSON.
-fn take_records(edit connection: listener.Connection, plan: Plan, edit owed: Owed) {
+fn take_records(edit connection: listener.Connection, plan: Plan, edit lookout: Lookout) {
   var input_line = 0
   loop {
-    send_answers(edit connection, edit owed, database.state())
-    first = read_line_or_answer(edit connection, owed) else continue
+    send_answers(edit connection, edit lookout, database.state())
+    first = read_line_or_answer(edit connection, lookout) else continue
     shutdown.check_intake()
     batch = read_batch(edit connection, first, edit input_line)
     send(edit connection, batch.complaints)
-    submit(edit connection, plan, batch.records, edit owed)
+    submit(edit connection, plan, batch.records, edit lookout)
     if batch.is_foreign { return }
   }
 }
@@ -105,8 +105,8 @@ fn read_batch(
 }
 
 // Returns none if an answer that's owed may be ready first, as when another client fills a gap.
-fn read_line_or_answer(edit connection: listener.Connection, owed: Owed) -> List<u8>? {
-  if owed.is_empty() {
+fn read_line_or_answer(edit connection: listener.Connection, lookout: Lookout) -> List<u8>? {
+  if lookout.owed.is_empty() {
     connection.mark_idle()  // A shutdown doesn't wait for a connection that is between requests.
     return connection.read_line(max_line_size)
   }
@@ -114,7 +114,7 @@ fn read_line_or_answer(edit connection: listener.Connection, owed: Owed) -> List
   // A shutdown would cancel an idle session before it could list its records. So this one isn't
   // marked idle, and looks for a shutdown itself. It has no time limit, but TCP keepalive drops a
   // dead client.
-  news = database.watch(state => owed.has_answered(state))
+  news = database.watch(state => lookout.should_look(state))
   while not has_line(connection) and connection.buffered_size() <= max_line_size + 1 {
     shutdown.check_intake()
     event = connection.wait_for_more_input_or(news.key, shutdown.poll, () => news.is_due())
@@ -131,7 +131,12 @@ fn has_line(connection: listener.Connection) -> Bool {
 }
 
 // Saves the records, and tells the client which were refused and which have to wait.
-fn submit(edit connection: listener.Connection, plan: Plan, records: [Record], edit owed: Owed) {
+fn submit(
+  edit connection: listener.Connection,
+  plan: Plan,
+  records: [Record],
+  edit lookout: Lookout,
+) {
   var done = 0
   while done < records.size {
     shutdown.check_intake()
@@ -147,7 +152,7 @@ fn submit(edit connection: listener.Connection, plan: Plan, records: [Record], e
         continue
       }
 
-      owed.add(record.id())
+      lookout.add(record.id())
       missing = database.state().next_number(record.family)
       if missing < record.number { notices.add(protocol.waiting(record.id(), missing).line()) }
     }
@@ -156,18 +161,18 @@ fn submit(edit connection: listener.Connection, plan: Plan, records: [Record], e
   }
 }
 
-fn send_answers(edit connection: listener.Connection, edit owed: Owed, saved: Frozen<State>) {
-  answered = owed.take_answered(saved)
+fn send_answers(edit connection: listener.Connection, edit lookout: Lookout, saved: Frozen<State>) {
+  answered = lookout.take_answered(saved)
   for ids in answered.chunks(replies_per_write) {
     send(edit connection, store.read_state(saved, state => answer_lines(state, ids)))
   }
 }
 
 // Accounts for each record that the client is owed an answer to, when it can send no more.
-fn send_last_news(edit connection: listener.Connection, edit owed: Owed) {
+fn send_last_news(edit connection: listener.Connection, edit lookout: Lookout) {
   saved = database.state()
-  send_answers(edit connection, edit owed, saved)
-  for ids in owed.ids().chunks(replies_per_write) {
+  send_answers(edit connection, edit lookout, saved)
+  for ids in lookout.owed.ids().chunks(replies_per_write) {
     send(edit connection, protocol.still_waiting_lines(saved, ids))
   }
 }

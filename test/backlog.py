@@ -42,9 +42,9 @@ class Client:
         self.hear(ids, status)
 
     def hear(self, ids, status):
-        for family, number in ids:
-            reply = json.loads(self.replies.readline())
-            assert (reply["status"], reply["family"], reply["number"]) == (status, f"f{family}", number), reply
+        replies = [json.loads(self.replies.readline()) for _ in ids]
+        heard = sorted((reply["status"], reply["family"], reply["number"]) for reply in replies)
+        assert heard == sorted((status, f"f{family}", number) for family, number in ids)
 
 
 @contextlib.contextmanager
@@ -102,6 +102,11 @@ def check(families, clients):
             slowdown = statistics.median(times[0]) / statistics.median(times[1])
             print(f"{families} families, {clients} clients: {job.__name__} takes {slowdown:.1f} times as long")
             assert slowdown < MAX_SLOWDOWN
+
+        # The holders read nothing until every gap is filled, so their connections fall far behind.
+        Client(PORT).send([(family, 1) for family in range(families)], "priced")
+        for index, holder in enumerate(holders):
+            holder.hear(backlog[index::clients], "priced")
 
 
 with open("plan.json", "w") as file:
