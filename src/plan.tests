@@ -20,3 +20,8 @@ test "peak hours end after they begin, and at midnight at the latest" {
   expect problem("18:00", "08:00") == "peak: `until` must be later in the day than `from`"
   expect plan_from(plan_json.replace("18:00", "00:00")).schedule.peak.until == 86_400
 }
+
+test "a destination's name can't be too long for a full quota of its bills to be saved" {
+  plan_text = plan_json.replace("UK landline", "x".repeat(10_000))
+  expect json.decode_strict<PlanFile>(plan_text) fails _
+}
