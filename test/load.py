@@ -35,11 +35,14 @@ def record(family, number, seconds):
 
 
 def start_server():
+    """Returns None if the server refuses its plan."""
     server = subprocess.Popen(
         [os.environ["PROGRAM"], "--listen", f"127.0.0.1:{PORT}", "--plan", "plan.json"],
         stdout=subprocess.PIPE, text=True)
-    assert server.stdout.readline().startswith("listening")
-    return server
+    if server.stdout.readline().startswith("listening"):
+        return server
+    assert server.wait() == 2
+    return None
 
 
 def exchange(records):
@@ -83,6 +86,24 @@ def check_largest():
     print(f"10,000 week-long calls behind one gap: {time.time() - began:.1f} s")
 
 
+def check_longest_texts():
+    """The same, with every text on a bill as long as the server lets it be."""
+    family, digits = "f" * 64, "4" * 32
+    for name_size in (1 << power for power in range(14, 0, -1)):
+        destination = {**PLAN["destinations"][0], "prefix": digits, "name": "x" * name_size}
+        with open("plan.json", "w") as file:
+            json.dump({**PLAN, "destinations": [destination],
+                       "families": [{"name": family, "included_minutes": 0, "lines": [digits]}]}, file)
+        if server := start_server():
+            break
+
+    try:
+        exchange([{**record(0, number, WEEK), "family": family, "line": digits, "dialed": digits}
+                  for number in range(10_001, 0, -1)])
+    finally:
+        server.kill()
+
+
 def main():
     with open("plan.json", "w") as file:
         json.dump(PLAN, file)
@@ -108,3 +129,4 @@ def main():
 
 
 main()
+check_longest_texts()
