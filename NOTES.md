@@ -38,7 +38,7 @@
 - A record is the same one if its six fields have the same values. Other fields are ignored. `start`
   is compared as an instant, with its fraction of a second and without its offset.
 - Phone numbers are 1 to 32 digits, with no `+`. A family's name is 1 to 64 letters, digits, `-` or
-  `_`. A call starts in the years 1970 to 9998.
+  `_`. A destination's has at most 256 bytes. A call starts in the years 1970 to 9998.
 - A family may have 10,000 records waiting, and the server a million. A record that fills a gap is
   never refused for that.
 - Answers are kept for good.

@@ -10,9 +10,12 @@ pub type Increment = Int where 1 <= it <= 3_600   // In seconds.
 // A call is billed for one `first` increment, and then for as many `next` ones as it reaches into.
 pub data Increments is Json { first: Increment, next: Increment }
 
+// It's on every bill, and a family's whole quota of those has to fit in one change to the store.
+pub type DestinationName = Text where it.size <= 256, "must be at most 256 bytes"
+
 pub data Destination is Json {
   prefix: PhoneNumber,
-  name: Text,
+  name: DestinationName,
   peak_rate: Rate,
   off_peak_rate: Rate,
   increments: Increments,
