@@ -9,6 +9,13 @@
   added seconds at the rate of its last second. Rounding each part would overcharge.
 - **Does a record that can't be priced hold up its family?** We say no if no prefix matches: it
   takes its turn, and its answer is that it's unrated. A record that's refused leaves a gap.
+- **What becomes of waiting records if their family leaves the plan?** They go on waiting, since the
+  record that would fill their gap is refused. To bill them, put the family back. The alternative is
+  to keep a family's last terms until its gaps are filled.
+- **Can a waiting record be withdrawn?** We say no. So one with a mistyped, far too high number
+  waits for good, is listed at each shutdown, and takes up a place in the quotas.
+- **Should a shutdown wait for a stalled disk?** We stop after ten seconds, and list what's synced
+  by then. The list may then miss the effect of a last batch, which no client has heard about.
 
 ## Rules that must always hold
 1. My family pays what it would if its records were priced one at a time, by their numbers, however
@@ -33,8 +40,6 @@
   when it arrives. If a family's minutes are cut to less than it has used, it has none left.
 - An unrated answer is final. To price that call after its prefix is added, send it under a new
   number.
-- If a family leaves the plan, its waiting records go on waiting, since the record that would fill
-  their gap is refused.
 - A record is the same one if its six fields have the same values. Other fields are ignored. `start`
   is compared as an instant, with its fraction of a second and without its offset.
 - Phone numbers are 1 to 32 digits, with no `+`. A family's name is 1 to 64 letters, digits, `-` or
@@ -47,6 +52,5 @@
 - A connection is closed after ten silent minutes, unless it's owed an answer.
 - A client may send 32 MB ahead of the replies that it has read. It's dropped if it reads nothing
   for a minute while replies are backed up.
-- Connections get ten seconds to finish at a shutdown, and records are taken for the first three.
-  Later ones aren't saved, answered or listed, so they have to be sent again. The server then waits
-  for its list to be read.
+- Connections get ten seconds to finish at a shutdown, and records are taken for about the first
+  three. Later ones aren't saved, answered or listed. The server then waits for its list to be read.

@@ -23,7 +23,8 @@ with line breaks added:
       {"offset":60,"band":"off_peak","seconds":35,"rounding_seconds":1,"included_seconds":0,"rate":0.0300,"charge":0.0180}]}
 
 SIGTERM or Ctrl-C stops the server, which then prints a count of the records that are still waiting,
-and a `still_waiting` line for each. They go on waiting after a restart.
+and a `still_waiting` line for each. They go on waiting after a restart. It takes records for about
+three more seconds first, and a client has to send again any that it got no reply to.
 
 There's no sign-in and no TLS, so listen only where the records department alone can connect.
 
@@ -77,13 +78,14 @@ If a record is lost for good, fill its gap with a call of 0 seconds.
 - A record that's accepted is saved, and is never lost or replaced. It has its answer as soon as
   its family's earlier records are all there, and until then it waits.
 - A record is refused only for a reason that's true, and never if the same one was saved before.
-  One that's sent again, or refused, changes nothing.
+  One that's sent again, or refused, changes nothing. For `too_many_waiting`, it's proved that a
+  quota was full, but not how large the quotas are.
 - No answer ever changes, and a family with no record in the batch isn't touched.
 
 **Who is told what**
-- Of the answers that a connection is owed, it takes just those that are ready, each as often as
-  it's owed, and each family's in order. It keeps the rest, and its list for `still_waiting` has
-  each of those once.
+- Of the answers that a connection is owed in the families that it looks at, it takes just those
+  that are ready, each as often as it's owed, and each family's in order. It keeps the rest, and its
+  list for `still_waiting` has each of those once. Choosing the families is only tested.
 - The list that a shutdown takes from the store has every waiting record once, and no other.
 
 ### Where the proofs stop
@@ -102,6 +104,8 @@ is proved as it's stated above, but not in the form that's checked.
   that one which lists a prefix, a family or a line twice doesn't.
 - That a connection submits the records that it read, counts an answer as owed for each one that's
   accepted, wakes when one is ready, and sends what it takes. That a shutdown prints its list.
+- That a shutdown takes what was sent before it, and accounts for it to clients that go on sending.
+- That 100,000 waiting records don't slow the others down, and that the largest bills can be saved.
 - That a client hears only of what's on disk, and that it survives a crash or a failing disk.
 - The limits on a line, the time limits for a line and a silent client, and the quota of 10,000.
 

@@ -35,8 +35,8 @@ fn serve(address: net.Address, plan: Plan) {
   list_waiting()
 }
 
-// Every connection has ended by now, so the list is complete. It waits for a slow reader, where
-// Console.print would drop lines.
+// Every connection has ended by now, so the list takes in all that any client was told. It waits
+// for a slow reader, where Console.print would drop lines.
 fn list_waiting() {
   saved = database.state()
   waiting = saved.waiting_ids()
