@@ -76,7 +76,7 @@ If a record is lost for good, fill its gap with a call of 0 seconds.
 - The minutes that a family has used are the ones on its bills, and no batch takes them past the
   plan's.
 - A record that's accepted is saved, and is never lost or replaced. It has its answer as soon as
-  its family's earlier records are all there, and until then it waits.
+  its family's earlier records are all there, and until then it waits. None waits beyond a quota.
 - A record is refused only for a reason that's true, and never if the same one was saved before.
   One that's sent again, or refused, changes nothing. For `too_many_waiting`, it's proved that a
   quota was full, but not how large the quotas are.

@@ -166,6 +166,12 @@ pub fn State.submit(edit self, plan: Plan, record: Record, quotas: Quotas = Quot
       or (old @waiting).count_in(:all) >= quotas.waiting_in_all
   }
 
+  // And it's left to wait only when both have room.
+  claim if is_new and result is none and record.number > old @next_number(record.family) {
+    (old @waiting).count_in(:under(record.family)) < quotas.waiting_per_family
+      and (old @waiting).count_in(:all) < quotas.waiting_in_all
+  }
+
   // No record is left waiting once its turn has come.
   claim if (old self).is_at_gap(record.family) { @is_at_gap(record.family) }
 
