@@ -54,3 +54,5 @@
   for a minute while replies are backed up.
 - Connections get ten seconds to finish at a shutdown, and records are taken for about the first
   three. Later ones aren't saved, answered or listed. The server then waits for its list to be read.
+- A client's `still_waiting` is true when it's sent. Another client may fill the gap later in the
+  same shutdown, and the operator's list then leaves that record out.

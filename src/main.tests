@@ -209,7 +209,10 @@ test "whatever fails, an answer that one client hears when another fills its gap
     was_filled = talk("retry", call("smith", 1, 30)) == ["refused smith 1 conflict"]
     answer = if was_filled { "priced smith 2 0.0300" } else { "priced smith 2 0.0000" }
     expect talk("retry", call("smith", 2, 90)) == [answer]
-    expect heard.all(reply => reply.starts_with("closing") or (was_filled and reply == answer))
+
+    // One of the faults is a graceful stop, which lists the record if its gap isn't yet filled.
+    expect heard == ["still_waiting smith 2 1", "closing shutdown"]
+      or heard.all(reply => reply.starts_with("closing") or (was_filled and reply == answer))
   })
 }
 
