@@ -1,21 +1,7 @@
 # Notes
 
 ## Open questions about the spec
-- **What do the numbers count?** We take them to count each family's records, from 1. With one
-  count for everyone, nobody could tell whose record a gap was, so nothing could safely overtake it.
-- **When do included minutes renew?** We take them to be for a calendar month, with nothing carried
-  over. A call draws on the month in which it began, however late its record comes.
-- **How do increments apply to a call that's split?** We round the whole call once, and bill the
-  added seconds at the rate of its last second. Rounding each part would overcharge.
-- **Does a record that can't be priced hold up its family?** We say no if no prefix matches: it
-  takes its turn, and its answer is that it's unrated. A record that's refused leaves a gap.
-- **What becomes of waiting records if their family leaves the plan?** They go on waiting, since the
-  record that would fill their gap is refused. To bill them, put the family back. The alternative is
-  to keep a family's last terms until its gaps are filled.
-- **Can a waiting record be withdrawn?** We say no. So one with a mistyped, far too high number
-  waits for good, is listed at each shutdown, and takes up a place in the quotas.
-- **Should a shutdown wait for a stalled disk?** We stop after ten seconds, and list what's synced
-  by then. The list may then miss the effect of a last batch, which no client has heard about.
+There are none.
 
 ## Rules that must always hold
 1. My family pays what it would if its records were priced one at a time, by their numbers, however
@@ -28,8 +14,22 @@
 5. My call is priced by the longest prefix that matches, and is rounded up by less than an increment.
 6. A record waits only for a gap in its own family. It isn't lost while it waits, and a graceful
    shutdown lists it.
+7. No record is on two invoices, and an invoice leaves out no answered record that it should cover,
+   whoever asks at once, and through any crash.
+8. What my invoices have asked me to pay, plus what's now carried forward, is exactly the sum of the
+   charges that they cover.
+9. An issued invoice never changes, and no request changes what any call costs.
 
 ## Other rules
+- Numbers count each family's records, from 1.
+- Included minutes are for a calendar month, with nothing carried over. A call draws on the month in
+  which it began, however late its record comes.
+- A call that's split is rounded once, as a whole. The added seconds cost the rate of its last one.
+- A record that no prefix matches takes its turn, and is unrated. One that's refused leaves a gap.
+- If a family leaves the plan, its waiting records go on waiting, since the record that would fill
+  their gap is refused. To bill them, put the family back.
+- A waiting record can't be withdrawn. So one with a mistyped, far too high number waits for good,
+  is listed at each shutdown, and takes up a place in the quotas.
 - Included minutes are used in billed seconds, and pay for the start of a call.
 - A call of 0 seconds is free. A fraction of a second in `start` is ignored in pricing.
 - Peak hours and months go by the plan's time zone, whatever offset `start` is written with. The
@@ -46,13 +46,27 @@
   `_`. A destination's has at most 256 bytes. A call starts in the years 1970 to 9998.
 - A family may have 10,000 records waiting, and the server a million. A record that fills a gap is
   never refused for that.
-- Answers are kept for good.
+- Answers and invoices are kept for good.
+- An invoice covers each answered record that no invoice has covered yet, and whose month is that
+  one or earlier. It may be empty, and never waits for a gap. Months may be invoiced in any order,
+  whatever today's date.
+- A record's month is fixed when it's answered, priced or unrated, even if the time zone changes.
+- An invoice asks for whole hundredths, and the rest goes to the family's next one to be issued.
+- A draft saves nothing. Any request for a month that's been invoiced gets that invoice, whole.
+- Lines and families that have left the plan are still invoiced, and such a family has no allowance
+  left. A request is refused only if its family isn't in the plan, and has no saved record or invoice.
+- A request takes effect after all that was sent before it on its connection, and before all that
+  was sent after it. Requests get their replies in order, malformed ones included.
+- Answers that were saved before there were invoices are all yet to be invoiced.
 - A line may have 4,096 bytes, and has 30 seconds to arrive. One that doesn't begin with `{`, even
   an empty one, closes the connection.
 - A connection is closed after ten silent minutes, unless it's owed an answer.
 - A client may send 32 MB ahead of the replies that it has read. It's dropped if it reads nothing
   for a minute while replies are backed up.
-- Connections get ten seconds to finish at a shutdown, and records are taken for about the first
-  three. Later ones aren't saved, answered or listed. The server then waits for its list to be read.
+- Connections get ten seconds to finish at a shutdown, and records and requests are taken for about
+  the first three. Later ones aren't saved, answered or listed. The server then waits for its list
+  to be read.
+- A shutdown doesn't wait longer for a stalled disk, and lists what's synced by then. The list may
+  miss the effect of a last batch, which no client has heard about.
 - A client's `still_waiting` is true when it's sent. Another client may fill the gap later in the
   same shutdown, and the operator's list then leaves that record out.
