@@ -1,13 +1,15 @@
 // The saved records, and the rules that every change to them has to follow.
-part sequence, state_terms
+part invoicing, sequence, state_terms
 
 import time
 import server/saved_state
 import server/store
+import ./invoice { Invoice, LineTotal, Request, remainder }
 import ./plan { Family, Plan }
 import ./pricing { Bill }
-import ./records { FamilyName, Record, RecordId, RecordNumber }
-import ./tariff
+import ./ranges { Ranges }
+import ./records { FamilyName, PhoneNumber, Record, RecordId, RecordNumber }
+import ./tariff { Money }
 
 // The record that fills a gap is priced in one change with all that waited for it, so a family's
 // quota also limits the size of a change.
@@ -16,10 +18,12 @@ pub data Quotas { waiting_per_family: Size = 10_000, waiting_in_all: Size = 1_00
 pub type State {
   turns: store.Table<FamilyName, Turn> = store.Table(max_key_bytes: 100, max_history: 10_000),
   waiting: store.Table<RecordId, Record> = store.Table(),
+  accounts: store.Table<FamilyName, Account> = store.Table(),
 
   // These only grow, so they're on disk.
   answers: store.Table<RecordId, Answer, store.OnDisk> = store.Table(),
   usage: store.Table<(FamilyName, time.YearMonth), Usage, store.OnDisk> = store.Table(),
+  invoices: store.Table<(FamilyName, time.YearMonth), Invoice, store.OnDisk> = store.Table(),
 }
 
 // The number of the record that a family will have priced next.
@@ -72,6 +76,19 @@ pub State is saved_state.Stored {
       total: usage => usage.seconds,
     )
     tx.guard_rule("the minutes that are used are the ones on the bills", usage_adds_up)
+
+    invoices_are_final = after.invoices.all_old_rows(before.invoices, _ => false)
+    tx.guard_rule("an invoice is never changed or removed", invoices_are_final)
+
+    money_adds_up = after.invoices.totals_match(
+      before.invoices,
+      key: invoice => invoice.family,
+      amount: invoice => (invoice.charge - invoice.due).units,
+      totals: after.accounts,
+      totals_before: before.accounts,
+      total: account => account.carried_forward.units,
+    )
+    tx.guard_rule("what's charged and isn't asked for is carried forward", money_adds_up)
 
     // No change can break those rules, or leave a state that the claims below don't cover. Being
     // valid includes that the minutes add up.

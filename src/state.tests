@@ -88,6 +88,10 @@ fn is_allowed(make_edit: fn(edit State)) -> Bool {
     _ = before.submit(sample_plan(), record("smith", number, 60))
   }
 
+  is_allowed_after(before, make_edit)
+}
+
+fn is_allowed_after(before: State, make_edit: fn(edit State)) -> Bool {
   var after = copy before, tx = saved_state.fake_tx("", Moment.epoch())
   make_edit(edit after)
   saved_state.run_rules(before, after, edit tx)
@@ -109,4 +113,78 @@ test "the rules refuse to answer out of turn, or to drop a waiting record" {
   early = Answer { record: record("smith", 3, 60), month: january, bill: none }
   expect not is_allowed(state => state.answers.insert(("smith", 3), early))
   expect not is_allowed(state => state.waiting.remove(("smith", 4)))
+}
+
+const february = time.YearMonth { year: 2027, month: 2 }
+
+fn issue(edit state: State, family: FamilyName, month: time.YearMonth) -> Invoice {
+  :invoice(issued) = state.ask(sample_plan(), Request { ask: :invoice, family, month })
+    else panic("it wasn't issued")
+  issued
+}
+
+// Answers the Joneses' next call, which began in this month and costs 0.0070.
+fn answer_call(edit state: State, month: time.YearMonth) {
+  call = record("jones", state.next_number("jones"), 7, "447700900123", "{month}-10T20:00:00Z")
+  expect state.submit(sample_plan(), call) is none
+}
+
+test "a later month's records are held for its invoice, which takes the late ones too" {
+  var state = State {}
+  for month in [january, february, february, january] { answer_call(edit state, month) }
+  first = issue(edit state, "jones", january)
+  expect (first.priced, first.due, first.carried_forward) == ([(1, 1), (4, 4)], 0.01, 0.004)
+
+  answer_call(edit state, january)
+  expect issue(edit state, "jones", january) == first
+  second = issue(edit state, "jones", february)
+  expect (second.priced, second.late_calls, second.due) == ([(2, 3), (5, 5)], 1, 0.02)
+}
+
+test "a record that comes after a later month's invoice can go on an earlier month's" {
+  var state = State {}
+  answer_call(edit state, january)
+  expect issue(edit state, "jones", february).priced == [(1, 1)]
+  for month in [february, january] { answer_call(edit state, month) }
+  earlier = issue(edit state, "jones", january)
+  expect (earlier.priced, earlier.late_calls, earlier.brought_forward) == ([(3, 3)], 0, 0.007)
+}
+
+test "an invoice's lines are sorted as text, and a call of 0 seconds counts" {
+  plan = plan_from(plan_json.replace(`"447700900003"`, `"9", "10", "011"`))
+  var state = State {}
+  for index, line in ["9", "011", "10"] {
+    expect state.submit(plan, Record { ..record("jones", index + 1, 0), line }) is none
+  }
+
+  expect issue(edit state, "jones", january).lines
+    == ["011", "10", "9"].map(line => LineTotal { line, calls: 1 })
+}
+
+test "a family that left the plan is known by an answer, a waiting record or an invoice" {
+  without = plan_from(plan_json.replace("smith", "brown"))
+  request = Request { ask: :draft, family: "smith", month: february }
+  var state = State {}
+  _ = state.ask(sample_plan(), request)
+  expect state.ask(without, request) is :unknown_family
+
+  match each("answer", "waiting", "invoice") {
+    "answer" => _ = state.submit(sample_plan(), record("smith", 1, 0))
+    "waiting" => _ = state.submit(sample_plan(), record("smith", 2, 0))
+    else => _ = issue(edit state, "smith", january)
+  }
+
+  expect state.ask(without, request) is :draft(draft) and draft.allowance_left == 0
+}
+
+test "the rules refuse to change an invoice, or to lose what's carried forward" {
+  var before = State {}
+  answer_call(edit before, january)
+  _ = issue(edit before, "jones", january)
+  expect is_allowed_after(before, state => { _ = issue(edit state, "jones", february) })
+  expect not is_allowed_after(before, state => {
+    _ = state.invoices.update(("jones", january), invoice => { invoice.waiting = 1 })
+  })
+
+  expect not is_allowed_after(before, state => state.accounts.remove("jones"))
 }

@@ -1,0 +1,94 @@
+// Draws up and issues invoices. Pricing does nothing for them: an invoice reads the answers that
+// its family's account doesn't yet show as covered, and never those on earlier invoices.
+part of state
+
+// Where a family's most recently issued invoice left off. A family with none has the defaults.
+data Account {
+  next_number: RecordNumber = 1,  // No invoice has looked at this record, or any after it.
+  held: Ranges = [],              // The earlier ones that are left for a later month's invoice.
+  carried_forward: Money = 0,
+}
+
+// The reply to a request.
+pub type Statement = invoice(Invoice) | draft(Invoice) | unknown_family
+
+pub fn State.ask(edit self, plan: Plan, request: Request) -> Statement {
+  (name, month) = (request.family, request.month)
+  if @invoices.get((name, month)) is some(issued) { return :invoice(issued) }
+  if not plan.families.has(name) and not @has_history(name) { return :unknown_family }
+
+  (invoice, account) = @draw_up(plan, name, month)
+  if request.ask is :draft { return :draft(invoice) }
+
+  @invoices.insert((name, month), invoice)
+  @accounts.put(name, account)
+  :invoice(invoice)
+}
+
+// Whether a family has a saved record or an invoice.
+fn State.has_history(self, name: FamilyName) -> Bool {
+  @next_number(name) > 1 or @waiting.count_under(name) > 0 or @accounts.has(name)
+}
+
+fn State.account(self, name: FamilyName) -> Account { @accounts.get(name) else Account {} }
+
+// Returns the invoice that a month would get now, and the account that issuing it would leave.
+fn State.draw_up(self, plan: Plan, name: FamilyName, month: time.YearMonth) -> (Invoice, Account) {
+  account = @account(name)
+  next_number = @next_number(name)
+  var tally = Tally { family: name, month }
+  for (first, last) in account.held { tally.add_range(self, first, last + 1) }
+  tally.add_range(self, account.next_number, next_number)
+
+  owed = tally.charge + account.carried_forward
+  carried_forward = remainder(owed)
+  granted = 60 * (plan.families.get(name)?.included_minutes else 0)
+  invoice = Invoice {
+    family: name,
+    month,
+    priced: tally.priced,
+    unrated: tally.unrated,
+    late_calls: tally.late_calls,
+    lines: tally.lines.values().sorted_by(total => total.line[..]),
+    charge: tally.charge,
+    brought_forward: account.carried_forward,
+    due: owed - carried_forward,
+    carried_forward,
+    allowance_left: max(granted - (@usage.get((name, month))?.seconds else 0), 0),
+    waiting: @waiting.count_under(name),
+    next_number,
+  }
+
+  (invoice, Account { next_number, held: tally.held, carried_forward })
+}
+
+// Sorts a family's answers, in the order of their numbers, for one month's invoice.
+data Tally {
+  family: FamilyName,
+  month: time.YearMonth,
+  priced: Ranges = [],
+  unrated: Ranges = [],
+  held: Ranges = [],
+  late_calls: Size = 0,
+  lines: Map<PhoneNumber, LineTotal> = Map(),
+  charge: Money = 0,
+}
+
+fn Tally.add_range(edit self, state: State, first: RecordNumber, end: RecordNumber) {
+  for number in first..end {
+    answer = state.answers.get((@family, number))
+      else panic("a record whose turn has passed has an answer")
+    @add(number, answer)
+  }
+}
+
+fn Tally.add(edit self, number: RecordNumber, answer: Answer) {
+  if answer.month > @month { return ranges.append(edit @held, number) }
+  bill = answer.bill else return ranges.append(edit @unrated, number)
+
+  ranges.append(edit @priced, number)
+  if answer.month < @month { @late_calls += 1 }
+  line = answer.record.line
+  @lines.get_or_insert(line, LineTotal { line }).add(bill)
+  @charge += bill.charge
+}
