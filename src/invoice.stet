@@ -11,7 +11,7 @@ pub type Ask = invoice | draft
 pub data Request is Json { ask: Ask, family: FamilyName, month: time.YearMonth }
 
 // It's saved just as it's sent, so that asking again gets the same reply. README.md has its fields.
-pub data Invoice {
+pub data Invoice is Json {
   family: FamilyName,
   month: time.YearMonth,
   priced: Ranges,
@@ -28,7 +28,7 @@ pub data Invoice {
 }
 
 // The priced calls that one line has on an invoice.
-pub data LineTotal {
+pub data LineTotal is Json {
   line: PhoneNumber,
   calls: Size = 0,
   billed_seconds: Size = 0,

@@ -12,6 +12,14 @@ data Account {
 // The reply to a request.
 pub type Statement = invoice(Invoice) | draft(Invoice) | unknown_family
 
+// How many ranges and lines it lists.
+fn Statement.size(self) -> Int {
+  match self {
+    :invoice(shown) | :draft(shown) => shown.priced.size + shown.unrated.size + shown.lines.size
+    :unknown_family => 0
+  }
+}
+
 pub fn State.ask(edit self, plan: Plan, request: Request) -> Statement {
   (name, month) = (request.family, request.month)
   if @invoices.get((name, month)) is some(issued) { return :invoice(issued) }
@@ -31,6 +39,12 @@ fn State.has_history(self, name: FamilyName) -> Bool {
 }
 
 fn State.account(self, name: FamilyName) -> Account { @accounts.get(name) else Account {} }
+
+// How many answers a family's next invoice has to read.
+fn State.uninvoiced_count(self, name: FamilyName) -> Int {
+  account = @account(name)
+  account.held.sum(((first, last)) => last - first + 1) + @next_number(name) - account.next_number
+}
 
 // Returns the invoice that a month would get now, and the account that issuing it would leave.
 fn State.draw_up(self, plan: Plan, name: FamilyName, month: time.YearMonth) -> (Invoice, Account) {

@@ -6,7 +6,7 @@ import tzdata
 import ./helpers { plan_from, record }
 import ./protocol
 import ./records { CallSeconds, PhoneNumber, Record, RecordNumber, max_call_seconds }
-import ./state { State }
+import ./state { State, Submission }
 
 // `change` is when the clocks change, and `month_end` is a local midnight. Samoa skipped a Friday.
 pub table Region | zone_name: Str        | change: Str            | month_end: Str {
@@ -202,8 +202,9 @@ test "in any order, batches and repeats, the answers are those of pricing in seq
   queue = arrivals.sorted_by(((arrival, _)) => arrival).map(((_, sent)) => sent)
   var state = State.new(), done = 0
   while done < queue.size {
-    outcomes = state.submit_some(plan, queue[done..].first_items(batch_size), enough)
-    expect outcomes.all(outcome => outcome is none)
+    batch = queue[done..].first_items(batch_size).map(sent => Submission.record(sent))
+    outcomes = state.submit_some(plan, batch, enough)
+    expect outcomes.all(outcome => outcome is :accepted)
     done += outcomes.size
 
     // A record has its answer as soon as it and the earlier ones in its family have arrived.

@@ -2,13 +2,14 @@
 import format
 import json { Json }
 import time
+import ./invoice { Invoice, Request }
 import ./pricing { Bill }
 import ./records { FamilyName, Record, RecordId, RecordNumber }
-import ./state { Answer, Refusal, State }
+import ./state { Answer, Refusal, State, Statement, Submission }
 
-pub type Request =
-  | record(Record)
-  | malformed(error: Text)  // It's a JSON object, but isn't a valid record.
+pub type Input =
+  | valid(Submission)
+  | malformed(error: Text)  // It's a JSON object, but isn't a valid record or request.
   | foreign                 // The client may be speaking some other protocol.
 
 pub type Reply =
@@ -16,6 +17,8 @@ pub type Reply =
   | unrated(Unrated)
   | waiting(Waiting)
   | still_waiting(Waiting)
+  | invoice(Invoice)
+  | draft(Invoice)
   | refused(Refused)
   | malformed(Malformed)
   | closing(Closing)
@@ -31,7 +34,15 @@ pub data Priced {
 
 pub data Unrated { family: FamilyName, number: RecordNumber }
 pub data Waiting { family: FamilyName, number: RecordNumber, missing: RecordNumber }
-pub data Refused { family: FamilyName, number: RecordNumber, reason: Refusal }
+
+// A record is named by its number, and a request by its month.
+pub data Refused {
+  family: FamilyName,
+  number: RecordNumber? = none,
+  month: time.YearMonth? = none,
+  reason: Refusal,
+}
+
 pub data Malformed { input_line: Int, error: Text }
 pub data Closing { reason: ClosingReason }
 
@@ -44,12 +55,26 @@ pub type ClosingReason =
   | store_down
   | shutdown
 
-pub fn parse(line: [u8]) -> Request {
+pub fn parse(line: [u8]) -> Input {
   if not line.trim_start().starts_with("\{") { return :foreign }
 
   // allow(mass-assignment): every field of a record is the sender's to set.
-  record = json.decode<Record>(line) catch e { return :malformed("{e}") }
-  :record(record)
+  record = json.decode<Record>(line) catch e { return parse_request(line, e) }
+  :valid(:record(record))
+}
+
+// Reads a line that isn't a valid record. If it has no `ask`, it was meant to be one.
+fn parse_request(line: [u8], record_error: json.Error) -> Input {
+  request = json.decode<Request>(line) catch e {
+    return :malformed(if has_ask(line) { "{e}" } else { "{record_error}" })
+  }
+
+  :valid(:request(request))
+}
+
+fn has_ask(line: [u8]) -> Bool {
+  fields = json.parse(line) catch _ { return false }
+  fields.root().get("ask") is not none
 }
 
 pub fn Reply.line(self) -> Text { "{json.encode(self)}\n" }
@@ -77,6 +102,15 @@ pub fn still_waiting_lines(state: State, ids: [RecordId]) -> Text {
 
 pub fn refused(record: Record, reason: Refusal) -> Reply {
   :refused(Refused { family: record.family, number: record.number, reason })
+}
+
+pub fn statement(request: Request, outcome: Statement) -> Reply {
+  match outcome {
+    :invoice(issued) => :invoice(issued)
+    :draft(draft) => :draft(draft)
+    :unknown_family =>
+      :refused(Refused { family: request.family, month: request.month, reason: :unknown_family })
+  }
 }
 
 pub fn malformed(input_line: Int, problem: Str) -> Reply {

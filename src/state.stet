@@ -43,6 +43,10 @@ pub type Refusal =
   | unknown_line      // The line isn't one of that family's.
   | too_many_waiting  // It would have to wait, and a quota is full.
 
+// What a client can send, and what becomes of it.
+pub type Submission = record(Record) | request(Request)
+pub type Outcome = accepted | refused(Refusal) | statement(Statement)
+
 pub State is store.Tables
 
 pub fn State.new() -> State { State {} }
@@ -99,14 +103,15 @@ pub State is saved_state.Stored {
   }
 }
 
-// Submits records from the start of `batch`, and returns the outcome for each one that it reached.
-// It stops early once a gap has let many records go, so that no change is much larger than a quota.
+// Takes submissions in order from the start of `batch`, and returns the outcome for each one that
+// it reached. It stops early once gaps have let many records go, or requests have gone through
+// many, so that other clients get their turn, and no change prices much more than a quota.
 pub fn State.submit_some(
   edit self,
   plan: Plan,
-  batch: [Record],
+  batch: [Submission],
   enough: Size = 1_000,
-) -> List<Refusal?> {
+) -> List<Outcome> {
   claim if batch.size > 0 { 1 <= result.size <= batch.size }
 
   // Each outcome is true, no record is lost or made up, and no answer changes.
@@ -121,33 +126,48 @@ pub fn State.submit_some(
   claim @keeps_to_minutes(old self, plan)
 
   // Records that are sent again change nothing.
-  spec are_repeats = every record in batch { (old self).known(record.id()) is not none }
+  spec are_repeats = every sent in batch {
+    sent is :record(record) and (old self).known(record.id()) is not none
+  }
+
   claim if are_repeats { identical(self, old self) }
 
   // No other family is touched.
   claim every name: FamilyName {
-    if batch.all(record => record.family != name) { @leaves_alone(old self, name) }
+    if batch.all(sent => not sent.is_record_of(name)) { @leaves_alone(old self, name) }
   }
 
   waiting_before = @waiting.size()
-  var outcomes = List<Refusal?>()
-  for done, record in batch {
+  var outcomes = List<Outcome>(), request_work = 0
+  for done, sent in batch {
     invariant outcomes.size == done and @keeps_answers_of(old self)
     invariant if was_valid { @is_valid() and @took_in(old self, plan, batch, outcomes) }
     invariant if was_valid { @is_priced_since(old self, plan) }
     invariant @keeps_to_minutes(old self, plan)
     invariant if are_repeats { identical(self, old self) }
     invariant every name: FamilyName {
-      if batch.all(each => each.family != name) { @leaves_alone(old self, name) }
+      if batch.all(each => not each.is_record_of(name)) { @leaves_alone(old self, name) }
     }
 
     spec before = self
-    outcomes.push(@submit(plan, record))
+    match sent {
+      :record(record) => {
+        refusal = @submit(plan, record)
+        outcomes.push(if refusal is some(reason) { :refused(reason) } else { :accepted })
+      }
+      :request(request) => {
+        request_work += @uninvoiced_count(request.family)
+        statement = @ask(plan, request)
+        request_work += statement.size()
+        outcomes.push(:statement(statement))
+      }
+    }
+
     prove if was_valid { @is_priced_since(old self, plan) } by {
       pricing_chains(old self, before, self, plan)
     }
 
-    if waiting_before - @waiting.size() >= enough { break }
+    if waiting_before - @waiting.size() >= enough or request_work >= enough { break }
   }
 
   outcomes

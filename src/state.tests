@@ -74,10 +74,11 @@ test "a batch stops once enough waiting records have been priced" {
   plan = sample_plan()
   var state = State {}
   early = [record("smith", 2, 1), record("smith", 3, 1), record("jones", 2, 1)]
-  expect state.submit_some(plan, early, enough: 2) == [none, none, none]
+  expect state.submit_some(plan, early.map(each => Submission.record(each)), enough: 2)
+    == [:accepted, :accepted, :accepted]
 
-  fillers = [record("smith", 1, 1), record("jones", 1, 1)]
-  expect state.submit_some(plan, fillers, enough: 2) == [none]
+  fillers = [Submission.record(record("smith", 1, 1)), :record(record("jones", 1, 1))]
+  expect state.submit_some(plan, fillers, enough: 2) == [:accepted]
   expect state.next_number("smith") == 4 and state.next_number("jones") == 1
 }
 
@@ -187,4 +188,14 @@ test "the rules refuse to change an invoice, or to lose what's carried forward" 
   })
 
   expect not is_allowed_after(before, state => state.accounts.remove("jones"))
+}
+
+test "a batch stops once its requests have read or listed enough" {
+  var state = State {}
+  for _ in 0..3 { answer_call(edit state, january) }
+  request = Submission.request(Request { ask: :invoice, family: "jones", month: january })
+  expect state.submit_some(sample_plan(), [request, request], enough: 4).size == 1
+
+  // Sent again, it reads no answers, and lists one range and one line.
+  expect state.submit_some(sample_plan(), [request, request, request], enough: 4).size == 2
 }

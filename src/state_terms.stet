@@ -5,6 +5,10 @@ spec fn State.known(self, id: RecordId) -> Record? {
   @waiting.row(id) else @answers.row(id)?.record
 }
 
+spec fn Submission.is_record_of(self, name: FamilyName) -> Bool {
+  self is :record(record) and record.family == name
+}
+
 spec fn State.used(self, name: FamilyName, month: time.YearMonth) -> Int {
   @usage.row((name, month))?.seconds else 0
 }
@@ -96,14 +100,22 @@ spec fn State.took_in(
   self,
   earlier: State,
   plan: Plan,
-  batch: [Record],
-  outcomes: [Refusal?],
+  batch: [Submission],
+  outcomes: [Outcome],
 ) -> Bool {
   outcomes.size <= batch.size
-    and (every i in 0..outcomes.size { @bears_out(earlier, plan, batch[i], outcomes[i]) })
+    and (every i in 0..outcomes.size {
+      match (batch[i], outcomes[i]) {
+        (:record(record), :accepted) => @bears_out(earlier, plan, record, none)
+        (:record(record), :refused(reason)) => @bears_out(earlier, plan, record, reason)
+        (:request(_), :statement(_)) => true
+        else => false
+      }
+    })
     and every id: RecordId {
       @known(id) == earlier.known(id)
-        or (earlier.known(id) is none
-          and any i in 0..outcomes.size { outcomes[i] is none and batch[i].id() == id })
+        or (earlier.known(id) is none and any i in 0..outcomes.size {
+          outcomes[i] is :accepted and batch[i] is :record(record) and record.id() == id
+        })
     }
 }

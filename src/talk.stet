@@ -8,9 +8,9 @@ import server/store
 import ./lookout { Lookout }
 import ./plan { Plan }
 import ./protocol { ClosingReason }
-import ./records { Record, RecordId }
+import ./records { RecordId }
 import ./shutdown
-import ./state { State, database }
+import ./state { Outcome, State, Submission, database }
 
 const max_line_size = 4_096
 const max_batch_size = 500
@@ -70,18 +70,22 @@ fn take_records(edit connection: listener.Connection, plan: Plan, edit lookout: 
     first = read_line_or_answer(edit connection, lookout) else continue
     shutdown.check_intake()
     batch = read_batch(edit connection, first, edit input_line)
-    send(edit connection, batch.complaints)
-    submit(edit connection, plan, batch.records, edit lookout)
+    submit(edit connection, plan, batch, edit lookout)
     if batch.is_foreign { return }
   }
 }
 
 // The lines that arrived together, which share one sync of the disk.
 type Batch {
-  records: List<Record> = [],
-  complaints: Text = "",     // The replies to the malformed lines.
+  submissions: List<Submission> = [],
   is_foreign: Bool = false,  // Whether it ended at a line that isn't JSON.
+
+  // The replies to the malformed lines, by how many submissions to deal with first. Such a line may
+  // be a request, so its reply follows that of the last request before it.
+  complaints: Map<Int, Text> = Map(),
 }
+
+fn Batch.complaints_after(self, count: Int) -> Str { @complaints.get(count) else "" }
 
 // Parses `first`, and the whole lines that have already arrived after it.
 fn read_batch(
@@ -89,13 +93,19 @@ fn read_batch(
   take first: List<u8>,
   edit input_line: Int,
 ) -> Batch {
-  var batch = Batch {}, line = first
+  var batch = Batch {}, line = first, last_request = 0
   last_line = input_line + max_batch_size
   loop {
     input_line += 1
     match protocol.parse(line) {
-      :record(record) => batch.records.push(record)
-      :malformed(problem) => batch.complaints.add(protocol.malformed(input_line, problem).line())
+      :valid(submission) => {
+        batch.submissions.push(submission)
+        if submission is :request(_) { last_request = batch.submissions.size }
+      }
+      :malformed(problem) => {
+        complaint = protocol.malformed(input_line, problem).line()
+        batch.complaints.get_or_insert(last_request, "").add(complaint)
+      }
       :foreign => batch.is_foreign = true
     }
 
@@ -130,34 +140,41 @@ fn has_line(connection: listener.Connection) -> Bool {
   connection.buffered().first_items(max_line_size + 1).has('\n')
 }
 
-// Saves the records, and tells the client which were refused and which have to wait.
-fn submit(
-  edit connection: listener.Connection,
-  plan: Plan,
-  records: [Record],
-  edit lookout: Lookout,
-) {
-  var done = 0
-  while done < records.size {
-    shutdown.check_intake()
-    rest = records[done..]
-    outcomes = database.change(rules.no_caller(), (state, _) => state.submit_some(plan, rest))
-    done += outcomes.size
+// Saves the batch, replies to its requests, and says which records were refused or have to wait.
+fn submit(edit connection: listener.Connection, plan: Plan, batch: Batch, edit lookout: Lookout) {
+  send(edit connection, batch.complaints_after(0))
 
-    var notices = ""
+  var done = 0
+  while done < batch.submissions.size {
+    shutdown.check_intake()
+    rest = batch.submissions[done..]
+    outcomes = database.change(rules.no_caller(), (state, _) => state.submit_some(plan, rest))
+
+    var replies = ""
     for index, outcome in outcomes {
-      record = rest[index]
-      if outcome is some(reason) {
-        notices.add(protocol.refused(record, reason).line())
-        continue
+      if first_reply(rest[index], outcome, edit lookout) is some(reply) {
+        replies.add(reply.line())
       }
 
-      lookout.add(record.id())
-      missing = database.state().next_number(record.family)
-      if missing < record.number { notices.add(protocol.waiting(record.id(), missing).line()) }
+      done += 1
+      replies.add(batch.complaints_after(done))
     }
 
-    send(edit connection, notices)
+    send(edit connection, replies)
+  }
+}
+
+// A record that's accepted is owed its answer, and needs no other reply unless it has to wait.
+fn first_reply(sent: Submission, outcome: Outcome, edit lookout: Lookout) -> protocol.Reply? {
+  match (sent, outcome) {
+    (:request(request), :statement(statement)) => protocol.statement(request, statement)
+    (:record(record), :refused(reason)) => protocol.refused(record, reason)
+    (:record(record), :accepted) => {
+      lookout.add(record.id())
+      missing = database.state().next_number(record.family)
+      if missing < record.number { protocol.waiting(record.id(), missing) } else { none }
+    }
+    else => panic("an outcome is of its submission's kind")
   }
 }
 
