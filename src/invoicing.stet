@@ -5,9 +5,12 @@ part of state
 // Where a family's most recently issued invoice left off. A family with none has the defaults.
 data Account {
   next_number: RecordNumber = 1,  // No invoice has looked at this record, or any after it.
-  held: Ranges = [],              // The earlier ones that are left for a later month's invoice.
+  held: List<Run> = [],           // The earlier ones that are left for a later month's invoice.
   carried_forward: Money = 0,
 }
+
+// Records that follow each other and share a month. An earlier month's invoice needn't read them.
+data Run { first: RecordNumber, last: RecordNumber, month: time.YearMonth }
 
 // The reply to a request.
 pub type Statement = invoice(Invoice) | draft(Invoice) | unknown_family
@@ -40,10 +43,11 @@ fn State.has_history(self, name: FamilyName) -> Bool {
 
 fn State.account(self, name: FamilyName) -> Account { @accounts.get(name) else Account {} }
 
-// How many answers a family's next invoice has to read.
-fn State.uninvoiced_count(self, name: FamilyName) -> Int {
+// How many answers and runs it takes to draw up an invoice.
+fn State.work_for(self, name: FamilyName, month: time.YearMonth) -> Int {
   account = @account(name)
-  account.held.sum(((first, last)) => last - first + 1) + @next_number(name) - account.next_number
+  held = account.held.sum(run => if run.month > month { 1 } else { run.last - run.first + 1 })
+  held + @next_number(name) - account.next_number
 }
 
 // Returns the invoice that a month would get now, and the account that issuing it would leave.
@@ -51,7 +55,14 @@ fn State.draw_up(self, plan: Plan, name: FamilyName, month: time.YearMonth) -> (
   account = @account(name)
   next_number = @next_number(name)
   var tally = Tally { family: name, month }
-  for (first, last) in account.held { tally.add_range(self, first, last + 1) }
+  for run in account.held {
+    if run.month > month {
+      hold(edit tally.held, run)
+    } else {
+      tally.add_range(self, run.first, run.last + 1)
+    }
+  }
+
   tally.add_range(self, account.next_number, next_number)
 
   owed = tally.charge + account.carried_forward
@@ -82,7 +93,7 @@ data Tally {
   month: time.YearMonth,
   priced: Ranges = [],
   unrated: Ranges = [],
-  held: Ranges = [],
+  held: List<Run> = [],
   late_calls: Size = 0,
   lines: Map<PhoneNumber, LineTotal> = Map(),
   charge: Money = 0,
@@ -97,7 +108,10 @@ fn Tally.add_range(edit self, state: State, first: RecordNumber, end: RecordNumb
 }
 
 fn Tally.add(edit self, number: RecordNumber, answer: Answer) {
-  if answer.month > @month { return ranges.append(edit @held, number) }
+  if answer.month > @month {
+    return hold(edit @held, Run { first: number, last: number, month: answer.month })
+  }
+
   bill = answer.bill else return ranges.append(edit @unrated, number)
 
   ranges.append(edit @priced, number)
@@ -105,4 +119,14 @@ fn Tally.add(edit self, number: RecordNumber, answer: Answer) {
   line = answer.record.line
   @lines.get_or_insert(line, LineTotal { line }).add(bill)
   @charge += bill.charge
+}
+
+fn hold(edit held: List<Run>, run: Run) {
+  if held.last() is some(previous)
+      and previous.last == run.first - 1
+      and previous.month == run.month {
+    held[held.size - 1].last = run.last
+  } else {
+    held.push(run)
+  }
 }

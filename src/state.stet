@@ -156,7 +156,7 @@ pub fn State.submit_some(
         outcomes.push(if refusal is some(reason) { :refused(reason) } else { :accepted })
       }
       :request(request) => {
-        request_work += @uninvoiced_count(request.family)
+        request_work += @work_for(request.family, request.month)
         statement = @ask(plan, request)
         request_work += statement.size()
         outcomes.push(:statement(statement))

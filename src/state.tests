@@ -199,3 +199,12 @@ test "a batch stops once its requests have read or listed enough" {
   // Sent again, it reads no answers, and lists one range and one line.
   expect state.submit_some(sample_plan(), [request, request, request], enough: 4).size == 2
 }
+
+test "an invoice reads neither what's been invoiced nor what's held for a later month" {
+  march = time.YearMonth { year: 2027, month: 3 }
+  var state = State {}
+  for month in [january, january, february, march, march] { answer_call(edit state, month) }
+  _ = issue(edit state, "jones", january)
+  for number in [1, 2, 4, 5] { state.answers.remove(("jones", number)) }
+  expect issue(edit state, "jones", february).priced == [(3, 3)]
+}
