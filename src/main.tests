@@ -6,8 +6,9 @@ import server/scenarios {
   write_bytes, write_bytes_until, write_file,
 }
 import ./helpers { landline, plan_json, record }
-import ./model { Call, Model, Prices }
+import ./model { Call, Model, Prices, Query }
 import ./records { CallSeconds, FamilyName, PhoneNumber, Record, RecordId, RecordNumber }
+import ./state { Submission }
 
 with scenarios
 
@@ -566,11 +567,17 @@ test "records at the ends of their ranges are taken, and those past them aren't"
 }
 
 // With few clients and numbers, the steps often meet the same record. One that `is_altered` has
-// another call under its number.
+// another call under its number. A query is sent between the two records.
 type Client = Int where 0 <= it < 3
 type Number = Int where 1 <= it <= 4
 data Pick { is_smith: Bool, number: Number, is_altered: Bool }
-type Step = send(Client, Pick, Pick?) | hang_up(Client) | lose_power | restart_with_other_plan
+
+type Step =
+  | send(Client, Pick, Query?, Pick?)
+  | hang_up(Client)
+  | lose_power
+  | restart_with_other_plan
+
 type Steps = List<Step> where it.size <= 24
 
 // What the server should know. `owed` has each record that a client sent and has no answer to.
@@ -589,17 +596,26 @@ fn Ledger.notice(self, status: Str, id: RecordId) -> Text {
     + "\"missing\":{@missing(id.0)}}"
 }
 
-// Takes in records that arrive together, and returns what their sender is told before any answer.
-fn Ledger.receive(edit self, prices: Prices, client: Client, batch: [Record]) -> List<Text> {
-  for sent in batch {
-    if not @records.has(sent.id()) { @records[sent.id()] = sent }
-    while @records.get((sent.family, @missing(sent.family))) is some(due) {
-      @model.price(prices, due)
+// Takes in lines that arrive together, and returns what their sender is told before any answer.
+fn Ledger.receive(edit self, prices: Prices, client: Client, batch: [Submission]) -> List<Text> {
+  var statements = Deque<Text>()
+  for line in batch {
+    match line {
+      :record(sent) => @save(prices, sent)
+      :request(request) => {
+        saved = @records.count((id, _) => id.0 == request.family)
+        statements.push_back(@model.ask(prices, request, saved))
+      }
     }
   }
 
   var notices = List<Text>()
-  for sent in batch {
+  for line in batch {
+    :record(sent) = line else {
+      notices.push(statements.pop_front() else panic("each request has a statement"))
+      continue
+    }
+
     if @records[sent.id()] != sent {
       notices.push(
         "\{\"status\":\"refused\",\"family\":\"{sent.family}\",\"number\":{sent.number},"
@@ -613,6 +629,20 @@ fn Ledger.receive(edit self, prices: Prices, client: Client, batch: [Record]) ->
   }
 
   notices
+}
+
+fn Ledger.save(edit self, prices: Prices, sent: Record) {
+  if not @records.has(sent.id()) { @records[sent.id()] = sent }
+  while @records.get((sent.family, @missing(sent.family))) is some(due) {
+    @model.price(prices, due)
+  }
+}
+
+fn as_line(line: Submission) -> Text {
+  match line {
+    :record(sent) => "{json.encode(sent)}\n"
+    :request(request) => "{json.encode(request)}\n"
+  }
 }
 
 fn Ledger.owed_to(self, client: Client) -> List<RecordId> {
@@ -665,17 +695,17 @@ test "every client is told just what the model says, through hang-ups, crashes a
     for client in 0..3 { expect hear(client, "").is_empty() }
     for step in steps {
       match step {
-        :send(client, first, second) => {
+        :send(client, first, query, second) => {
           picks: List<Pick> = if second is some(other) { [first, other] } else { [first] }
-          batch = picks.map(
-            pick => calls[if pick.is_altered { 0 } else { pick.number }].record(
-              plans[0],
-              pick.is_smith,
-              pick.number,
-            )
-          )
+          var batch = List<Submission>()
+          for pick in picks {
+            picked = calls[if pick.is_altered { 0 } else { pick.number }]
+            batch.push(:record(picked.record(plans[0], pick.is_smith, pick.number)))
+          }
+
+          if query is some(asked) { batch.insert(1, :request(asked.request(plans[0]))) }
           notices = ledger.receive(plans[plan], client, batch)
-          heard = hear(client, batch.map(sent => "{json.encode(sent)}\n").join(""))
+          heard = hear(client, batch.map(line => as_line(line)).join(""))
           expect by_family(heard) == by_family(notices + ledger.deliver(client))
         }
         :hang_up(client) => {

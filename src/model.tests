@@ -1,9 +1,10 @@
 // A plain model, which prices each family's records in sequence, one second at a time. It's written
 // from the spec and NOTES.md, and calls none of the code. It gives each answer as the line that a
-// client should get, so that every field is compared.
+// client should get, so that every field is compared. It does the same for invoices.
 import time
 import tzdata
 import ./helpers { plan_from, record }
+import ./invoice { Request }
 import ./protocol
 import ./records { CallSeconds, PhoneNumber, Record, RecordNumber, max_call_seconds }
 import ./state { State, Submission }
@@ -51,6 +52,10 @@ pub type Day = mon | tue | wed | thu | fri | sat | sun
 fn Prices.from(self) -> Int { Int(@opens) * 300 }
 
 fn Prices.until(self) -> Int { min(@from() + (Int(@stays_open) + 1) * 420, 86_400) }
+
+fn Prices.granted(self, family: Str) -> Int {
+  60 * Int(if family == "smith" { @smith_minutes } else { @jones_minutes })
+}
 
 fn money(units: Int) -> Text { "{units / 10_000}.{(units % 10_000).zero_pad(4)}" }
 
@@ -108,7 +113,14 @@ pub fn Call.record(self, prices: Prices, is_smith: Bool, number: RecordNumber) -
 pub type Model {
   pub readonly answers: Map<(Text, Int), Text> = Map(),
   used: Map<(Text, Text), Int> = Map(),
+  uninvoiced: List<Entry> = [],
+  invoices: List<Issued> = [],
 }
+
+// What an invoice needs of an answer. One that's unrated has no `cost`.
+data Entry { sent: Record, month: Text, cost: Cost? }
+data Cost { billed: Int, included: Int, charge: Int }
+data Issued { family: Text, month: Text, carried: Int, line: Text }
 
 pub fn Model.new() -> Model { Model {} }
 
@@ -118,11 +130,14 @@ data Stretch { offset: Int, is_peak: Bool, spoken: Int = 0, added: Int = 0, incl
 // Answers a record. The caller gives each family's in sequence.
 pub fn Model.price(edit self, prices: Prices, sent: Record) {
   id = "\"family\":\"{sent.family}\",\"number\":{sent.number}"
+  zone = tzdata.load(prices.region.zone_name) else panic("no such zone")
+  month = zone.format("%Y-%m", sent.start.moment())
   matches = List
     .filled_by(4, slot => slot)
     .filter(slot => prices.withdrawn != slot and sent.dialed.starts_with(prefixes[slot]))
   slot = matches.last() else {
     @answers[(sent.family, sent.number)] = "\{\"status\":\"unrated\",{id}}"
+    @uninvoiced.push(Entry { sent, month, cost: none })
     return
   }
 
@@ -132,10 +147,7 @@ pub fn Model.price(edit self, prices: Prices, sent: Record) {
     billed += if billed == 0 { deal.first } else { deal.next }
   }
 
-  zone = tzdata.load(prices.region.zone_name) else panic("no such zone")
-  month = zone.format("%Y-%m", sent.start.moment())
-  granted =
-    60 * Int(if sent.family == "smith" { prices.smith_minutes } else { prices.jones_minutes })
+  granted = prices.granted(sent.family)
   edit used = @used.get_or_insert((sent.family, month), 0)
 
   var stretches = List<Stretch>()
@@ -160,6 +172,71 @@ pub fn Model.price(edit self, prices: Prices, sent: Record) {
     + "\"charge\":{money(stretches.sum(each => each.charge(deal)))},"
     + "\"items\":[{stretches.map(each => each.json(deal)).join(",")}]}"
   @answers[(sent.family, sent.number)] = line
+  cost = Cost {
+    billed,
+    included: stretches.sum(each => each.included),
+    charge: stretches.sum(each => each.charge(deal)),
+  }
+
+  @uninvoiced.push(Entry { sent, month, cost })
+}
+
+// A request for the month in which a call began, or one beside it.
+pub data Query { is_draft: Bool, is_smith: Bool, near: Call, shift: Shift }
+pub type Shift = Int where -1 <= it <= 1
+
+pub fn Query.request(self, prices: Prices) -> Request {
+  began = time.date(@near.record(prices, @is_smith, 1).start.moment())
+  Request {
+    ask: if @is_draft { :draft } else { :invoice },
+    family: if @is_smith { "smith" } else { "jones" },
+    month: began.year_month().plus_months(@shift) else panic("no such month"),
+  }
+}
+
+// Replies to a request. `saved` is how many records the family has, answered or waiting.
+pub fn Model.ask(edit self, prices: Prices, request: Request, saved: Int) -> Text {
+  (family, month) = (request.family, "{request.month}")
+  earlier = @invoices.filter(each => each.family == family)
+  if earlier.first_where(each => each.month == month) is some(issued) { return issued.line }
+
+  covered = @uninvoiced.filter(each => each.sent.family == family and each.month <= month)
+  priced = covered.filter(each => each.cost is not none)
+  lines = Set.of(priced.map(each => each.sent.line)).keys().sorted()
+  charge = priced.sum(each => each.cost?.charge else 0)
+  brought = earlier.last()?.carried else 0
+  due = (charge + brought) / 100 * 100
+  answered = @answers.count((id, _) => id.0 == family)
+  line = "\{\"status\":\"{request.ask.name}\",\"family\":\"{family}\",\"month\":\"{month}\","
+    + "\"priced\":{ranges_json(priced)},"
+    + "\"unrated\":{ranges_json(covered.filter(each => each.cost is none))},"
+    + "\"late_calls\":{priced.count(each => each.month != month)},"
+    + "\"lines\":[{lines.map(each => line_json(each, priced)).join(",")}],"
+    + "\"charge\":{money(charge)},\"brought_forward\":{money(brought)},"
+    + "\"due\":{money(due)},\"carried_forward\":{money(charge + brought - due)},"
+    + "\"allowance_left\":{max(prices.granted(family) - (@used.get((family, month)) else 0), 0)},"
+    + "\"waiting\":{saved - answered},\"next_number\":{answered + 1}}"
+  if request.ask is :invoice {
+    @uninvoiced.retain(each => not covered.has(each))
+    @invoices.push(Issued { family, month, carried: charge + brought - due, line })
+  }
+
+  line
+}
+
+fn ranges_json(entries: [Entry]) -> Text {
+  numbers = entries.map(each => Int(each.sent.number))
+  firsts = numbers.filter(number => not numbers.has(number - 1))
+  lasts = numbers.filter(number => not numbers.has(number + 1))
+  "[{List.filled_by(firsts.size, i => "[{firsts[i]},{lasts[i]}]").join(",")}]"
+}
+
+fn line_json(line: Str, priced: [Entry]) -> Text {
+  costs = priced.filter(each => each.sent.line == line).filter_map(each => each.cost)
+  "\{\"line\":\"{line}\",\"calls\":{costs.size},"
+    + "\"billed_seconds\":{costs.sum(each => each.billed)},"
+    + "\"included_seconds\":{costs.sum(each => each.included)},"
+    + "\"charge\":{money(costs.sum(each => each.charge))}}"
 }
 
 fn Stretch.rate(self, deal: Deal) -> Int {
@@ -222,6 +299,51 @@ test "in any order, batches and repeats, the answers are those of pricing in seq
 
   for sent in records {
     expect answer_line(state, sent) == model.answers[(sent.family, sent.number)]
+  }
+}
+
+type Event = call(Call, is_smith: Bool, is_second_line: Bool) | query(Query)
+
+test "among any records, in any batches, each request gets the model's reply" (
+  prices: Prices,
+  events: List<Event>,
+  batch_size: Few,
+  enough: Few,
+) {
+  var model = Model(), queue = List<Submission>(), expected = List<Text>()
+  for event in events {
+    match event {
+      :call(call, is_smith, is_second_line) => {
+        var sent = call.record(prices, is_smith, 1)
+        sent.number = model.answers.count((id, _) => id.0 == sent.family) + 1
+        if is_smith and is_second_line { sent.line = "447700900002" }
+        model.price(prices, sent)
+        queue.push(:record(sent))
+        expected.push(model.answers[(sent.family, sent.number)])
+      }
+      :query(query) => {
+        request = query.request(prices)
+        saved = model.answers.count((id, _) => id.0 == request.family)
+        queue.push(:request(request))
+        expected.push(model.ask(prices, request, saved))
+      }
+    }
+  }
+
+  plan = plan_from(prices.json())
+  var state = State.new(), done = 0
+  while done < queue.size {
+    for outcome in state.submit_some(plan, queue[done..].first_items(batch_size), enough) {
+      match queue[done] {
+        :record(sent) => expect answer_line(state, sent) == expected[done]
+        :request(request) => {
+          :statement(statement) = outcome else panic("a request got no statement")
+          expect protocol.statement(request, statement).line() == "{expected[done]}\n"
+        }
+      }
+
+      done += 1
+    }
   }
 }
 
