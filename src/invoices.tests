@@ -1,7 +1,9 @@
 // These tests ask the real main for invoices, on a simulated network, disk and clock.
 import json
 import tasks
-import server/scenarios { kill, start, write_bytes_until, write_file }
+import server/scenarios {
+  kill, send_sigterm, set_disk_fault, start, wait, write_bytes_until, write_file,
+}
 import ./helpers { plan_json, record }
 import ./main
 import ./records { CallSeconds, FamilyName, PhoneNumber, Record, RecordNumber }
@@ -189,5 +191,114 @@ test "a request's other fields are ignored, even those of a record that isn't va
   with_server(() => {
     line = calls([:smith_1]).replace(":90}", `:-1,"ask":"draft","month":"9999-12","x":1,"x":2}`)
     expect pick(send("a", line), "status month next_number") == ["draft 9999-12 1"]
+  })
+}
+
+// One of the Joneses' calls in January, which costs 0.0070.
+fn short_call(number: RecordNumber) -> Text {
+  "{json.encode(record("jones", number, 7, mobile))}\n"
+}
+
+const money_fields = "priced brought_forward due carried_forward"
+
+test "clients that ask for different months at once share out the records and the money" {
+  with_server(() => {
+    _ = send("a", short_call(1) + short_call(2))
+    months = ["2027-01", "2027-02"]
+    heard = simulate(only: [], () => {
+      tasks.map(months, month => send(month, ask("invoice", "jones", month))[0])
+    })
+
+    expect pick(heard, money_fields).sorted()
+      == ["[[1,2]] 0.0000 0.0100 0.0040", "[] 0.0040 0.0000 0.0040"]
+  })
+}
+
+test "a record that races an invoice is on that one or the next, and each asker gets the same" {
+  with_server(() => {
+    _ = send("a", short_call(1) + short_call(3))
+    january = ask("invoice", "jones", "2027-01")
+    lines = [january, short_call(2), january]
+    heard = simulate(only: [], () => tasks.map_index(3, i => send("client-{i}", lines[i])))
+    expect heard[0] == heard[2]
+
+    both = pick(heard[0] + send("b", ask("invoice", "jones", "2027-02")), money_fields)
+    expect both == ["[[1,1]] 0.0000 0.0000 0.0070", "[[2,3]] 0.0070 0.0200 0.0010"]
+      or both == ["[[1,3]] 0.0000 0.0200 0.0010", "[] 0.0010 0.0000 0.0010"]
+  })
+}
+
+// This runs many times, each with a different fault inside `simulate`.
+test "whatever fails, an invoice that's heard is kept, and each record is invoiced once" {
+  with_server(() => {
+    _ = send("early", short_call(1))
+    january = ask("invoice", "jones", "2027-01")
+    heard = simulate(() => tasks.map(["unlucky", "other"], client => send(client, january)))
+
+    // If it wasn't saved, it's issued now, and covers one more record.
+    _ = send("retry", short_call(2))
+    again = send("retry", january + ask("invoice", "jones", "2027-02"))
+    expect heard.join([]).all(line => line.contains("closing") or line == again[0])
+    both = pick(again, money_fields)
+    expect both == ["[[1,1]] 0.0000 0.0000 0.0070", "[[2,2]] 0.0070 0.0100 0.0040"]
+      or both == ["[[1,2]] 0.0000 0.0100 0.0040", "[] 0.0040 0.0000 0.0040"]
+  })
+}
+
+test "nobody hears of an invoice while it's still on its way to the disk" {
+  with_server(() => {
+    set_disk_fault(:slow(10s))
+    expect send("a", ask("invoice", "jones", "2027-01")).is_empty()
+    expect send("b", ask(each("invoice", "draft"), "jones", "2027-01")).is_empty()
+  })
+}
+
+test "a full disk stops a new invoice, but not a draft or one that was issued" {
+  with_server(() => {
+    _ = send("a", short_call(1) + ask("invoice", "jones", "2027-01") + short_call(2))
+    set_disk_fault(:full)
+    reads = ask("invoice", "jones", "2027-01") + ask("draft", "jones", "2027-02")
+    expect pick(send("a", reads), "status priced") == ["invoice [[1,1]]", "draft [[2,2]]"]
+    expect pick(send("a", ask("invoice", "jones", "2027-02")), "status reason")
+      == ["closing store_down"]
+
+    set_disk_fault(:ok)
+    expect pick(send("b", reads), "status priced") == ["invoice [[1,1]]", "draft [[2,2]]"]
+  })
+}
+
+// Sends each line after a pause, until the server closes the connection. Returns all its replies.
+fn stream(connection: Str, lines: [Text], pause: Duration) -> List<Text> {
+  var heard = List<Text>()
+  for line in lines {
+    reply = write_bytes_until(connection, line, pause, _ => false)
+    heard.append(
+      reply.bytes().utf8_lossy().lines().map(each => fields(each, "status month reason"))
+    )
+    if reply.is_closed() { break }
+  }
+
+  heard
+}
+
+test "a shutdown answers the requests that it takes, and the rest have no effect" {
+  with_server(() => {
+    set_disk_fault(:slow(700ms))
+    months = List.filled_by(30, i => "{2030 + i}-01")
+    (heard, _) = tasks.all(
+      () => stream("a", months.map(month => ask("invoice", "jones", month)), 300ms),
+      () => {
+        wait(each(100ms, 1s, 2500ms))
+        send_sigterm()
+      },
+    )
+    answered = heard.size - 1
+    expect 0 < answered < months.size
+    expect heard == months[..answered].map(month => "invoice {month}") + ["closing shutdown"]
+
+    set_disk_fault(:ok)
+    start([])
+    expect pick(send("b", months.map(month => ask("draft", "jones", month)).join("")), "status")
+      == List<Text>.filled(answered, "invoice") + List<Text>.filled(months.size - answered, "draft")
   })
 }
