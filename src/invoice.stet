@@ -27,6 +27,10 @@ pub data Invoice is Json {
   next_number: RecordNumber,
 }
 
+pub spec fn Invoice.covers(self, number: Int) -> Bool {
+  ranges.has(@priced, number) or ranges.has(@unrated, number)
+}
+
 // The priced calls that one line has on an invoice.
 pub data LineTotal is Json {
   line: PhoneNumber,

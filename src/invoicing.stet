@@ -52,10 +52,22 @@ fn State.work_for(self, name: FamilyName, month: time.YearMonth) -> Int {
 
 // Returns the invoice that a month would get now, and the account that issuing it would leave.
 fn State.draw_up(self, plan: Plan, name: FamilyName, month: time.YearMonth) -> (Invoice, Account) {
+  spec is_sound = @is_in_order() and @is_sound_account(name, @account(name))
+  claim if is_sound {
+    @is_invoice_for(plan, name, month, result.0) and @is_left_by(name, result.0, result.1)
+  }
+
   account = @account(name)
   next_number = @next_number(name)
   var tally = Tally { family: name, month }
-  for run in account.held {
+  for done, run in account.held {
+    invariant tally.family == name and tally.month == month
+    invariant if is_sound { tally.is_true_below(self, end_of(account.held[..done])) }
+
+    prove if is_sound { tally.is_true_below(self, run.first) } by {
+      nothing_is_open(self, tally, end_of(account.held[..done]), run.first)
+    }
+
     if run.month > month {
       hold(edit tally.held, run)
     } else {
@@ -63,8 +75,14 @@ fn State.draw_up(self, plan: Plan, name: FamilyName, month: time.YearMonth) -> (
     }
   }
 
+  prove if is_sound { tally.is_true_below(self, account.next_number) } by {
+    nothing_is_open(self, tally, end_of(account.held), account.next_number)
+  }
+
   tally.add_range(self, account.next_number, next_number)
 
+  spec full = tally
+  lines = tally.sorted_lines(proof_only(self))
   owed = tally.charge + account.carried_forward
   carried_forward = remainder(owed)
   granted = 60 * (plan.families.get(name)?.included_minutes else 0)
@@ -74,7 +92,7 @@ fn State.draw_up(self, plan: Plan, name: FamilyName, month: time.YearMonth) -> (
     priced: tally.priced,
     unrated: tally.unrated,
     late_calls: tally.late_calls,
-    lines: tally.lines.values().sorted_by(total => total.line[..]),
+    lines,
     charge: tally.charge,
     brought_forward: account.carried_forward,
     due: owed - carried_forward,
@@ -84,7 +102,12 @@ fn State.draw_up(self, plan: Plan, name: FamilyName, month: time.YearMonth) -> (
     next_number,
   }
 
-  (invoice, Account { next_number, held: tally.held, carried_forward })
+  left = Account { next_number, held: tally.held, carried_forward }
+  prove if is_sound { @is_left_by(name, invoice, left) } by {
+    rest_is_held(self, full, invoice, left)
+  }
+
+  (invoice, left)
 }
 
 // Sorts a family's answers, in the order of their numbers, for one month's invoice.
@@ -100,14 +123,30 @@ data Tally {
 }
 
 fn Tally.add_range(edit self, state: State, first: RecordNumber, end: RecordNumber) {
+  spec is_next = (old self).is_true_below(state, first)
+    and first <= end
+    and every number in first..end { state.account(old @family).is_open(number) }
+  claim @family == old @family and @month == old @month
+  claim if is_next { @is_true_below(state, end) }
+
   for number in first..end {
+    invariant @family == old @family and @month == old @month
+    invariant if is_next { @is_true_below(state, number) }
+
     answer = state.answers.get((@family, number))
       else panic("a record whose turn has passed has an answer")
-    @add(number, answer)
+    @add(proof_only(state), number, answer)
   }
 }
 
-fn Tally.add(edit self, number: RecordNumber, answer: Answer) {
+fn Tally.add(edit self, state: ProofOnly<State>, number: RecordNumber, answer: Answer) {
+  claim @family == old @family and @month == old @month
+  claim if (old self).is_true_below(state, number)
+      and state.answers.row((@family, number)) == answer
+      and state.account(@family).is_open(number) {
+    @is_true_below(state, number + 1)
+  }
+
   if answer.month > @month {
     return hold(edit @held, Run { first: number, last: number, month: answer.month })
   }
@@ -121,7 +160,30 @@ fn Tally.add(edit self, number: RecordNumber, answer: Answer) {
   @charge += bill.charge
 }
 
+fn Tally.sorted_lines(self, state: ProofOnly<State>) -> List<LineTotal> {
+  claim if @has_true_lines(state) { state.are_lines_of(@family, ranges.numbers(@priced), result) }
+
+  lines = @lines.keys().sorted()
+  totals = lines.map(line => @lines[line])
+  prove if @has_true_lines(state) {
+    every i in 0..lines.size {
+      totals[i].line == lines[i] and @lines.get(lines[i]) == totals[i]
+    }
+  }
+
+  prove every line, _ in @lines { lines.has(line) }
+  prove every i in 1..lines.size { lines[i - 1] < lines[i] }
+  totals
+}
+
 fn hold(edit held: List<Run>, run: Run) {
+  claim if ascends_below(old held, run.first) and run.first <= run.last {
+    ascends_below(held, run.last + 1) and every number: RecordNumber, month: time.YearMonth {
+      holds(held, number, month)
+        == (holds(old held, number, month) or run.has(number) and month == run.month)
+    }
+  }
+
   if held.last() is some(previous)
       and previous.last == run.first - 1
       and previous.month == run.month {

@@ -8,6 +8,10 @@ pub spec fn has(ranges: Ranges, number: Int) -> Bool {
   any range in ranges { range.0 <= number <= range.1 }
 }
 
+pub spec fn numbers(ranges: Ranges) -> [Int] {
+  ranges.flat_map(range => range_list(range.0, range.1 + 1))
+}
+
 // Whether the ranges ascend, with a gap between each two, and all their numbers are below `end`.
 pub spec fn is_tidy(ranges: Ranges, end: Int) -> Bool {
   (every range in ranges { range.0 <= range.1 < end })
@@ -17,9 +21,11 @@ pub spec fn is_tidy(ranges: Ranges, end: Int) -> Bool {
 // Adds a number that's higher than any that's there.
 pub fn append(edit ranges: Ranges, number: RecordNumber) {
   claim if is_tidy(old ranges, number) {
-    is_tidy(ranges, number + 1) and every other: RecordNumber {
-      has(ranges, other) == (other == number or has(old ranges, other))
-    }
+    is_tidy(ranges, number + 1)
+      and numbers(ranges) == numbers(old ranges) + [number]
+      and every other: RecordNumber {
+        has(ranges, other) == (other == number or has(old ranges, other))
+      }
   }
 
   if ranges.last()?.1 == number - 1 {

@@ -1,5 +1,5 @@
 // The saved records, and the rules that every change to them has to follow.
-part invoicing, sequence, state_terms
+part invoicing, invoicing_terms, sequence, state_terms
 
 import time
 import server/saved_state
