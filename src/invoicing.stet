@@ -24,6 +24,42 @@ fn Statement.size(self) -> Int {
 }
 
 pub fn State.ask(edit self, plan: Plan, request: Request) -> Statement {
+  spec key = (request.family, request.month)
+  spec was_valid = (old self).is_in_order() and (old self).books_balance()
+
+  // No request changes what a call costs, or an invoice that's been issued.
+  claim @has_pricing_of(old self) and @keeps_invoices_of(old self)
+
+  // A month that's been invoiced gets that invoice, and a draft saves nothing.
+  claim if (old @invoices).row(key) is some(issued) {
+    result == :invoice(issued) and identical(self, old self)
+  }
+
+  claim if request.ask is :draft or result is :unknown_family { identical(self, old self) }
+
+  // An invoice that's sent is saved, and no other is.
+  claim if result is :invoice(shown) { @invoices.row(key) == shown }
+  claim @invoices.differs_only_at(old @invoices, key)
+
+  // Any other gets the right invoice, which is saved if that's what was asked for.
+  claim if was_valid and (old @invoices).row(key) is none {
+    match result {
+      :invoice(shown) => request.ask is :invoice
+        and @has_issued(old self, shown)
+        and (old self).is_invoice_for(plan, key.0, key.1, shown)
+      :draft(shown) =>
+        request.ask is :draft and (old self).is_invoice_for(plan, key.0, key.1, shown)
+      :unknown_family => true
+    }
+  }
+
+  // It's refused just when nothing is known of its family.
+  claim if was_valid {
+    (result is :unknown_family) == (old self).is_stranger(plan, key.0)
+  }
+
+  claim if was_valid { @books_balance() }
+
   (name, month) = (request.family, request.month)
   if @invoices.get((name, month)) is some(issued) { return :invoice(issued) }
   if not plan.families.has(name) and not @has_history(name) { return :unknown_family }
@@ -33,6 +69,12 @@ pub fn State.ask(edit self, plan: Plan, request: Request) -> Statement {
 
   @invoices.insert((name, month), invoice)
   @accounts.put(name, account)
+  prove if was_valid { @accounts_agree() and @invoices_are_disjoint() } by {
+    issuing_keeps_accounts(old self, self, plan, invoice)
+  }
+
+  prove if was_valid { @charges_are_true() }
+  prove if was_valid { @money_adds_up() }
   :invoice(invoice)
 }
 

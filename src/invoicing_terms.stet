@@ -180,3 +180,186 @@ proof fn rest_is_held(state: State, tally: Tally, invoice: Invoice, left: Accoun
     }
   }
 }
+
+spec fn State.is_on_invoice(
+  self,
+  name: FamilyName,
+  month: time.YearMonth,
+  number: RecordNumber,
+) -> Bool {
+  @invoices.row((name, month)) is some(invoice) and invoice.covers(number)
+}
+
+// What's true of the accounts and invoices after every change.
+spec fn State.books_balance(self) -> Bool {
+  opaque
+
+  @accounts_agree() and @invoices_are_disjoint() and @charges_are_true() and @money_adds_up()
+}
+
+// Whether the records that an account shows as open are just those that are on no invoice.
+spec fn State.accounts_agree(self) -> Bool {
+  (every name: FamilyName { @is_sound_account(name, @account(name)) })
+    and (every name: FamilyName, number: RecordNumber {
+      @account(name).is_open(number)
+        != any month: time.YearMonth { @is_on_invoice(name, month, number) }
+    })
+    and every name: FamilyName {
+      (@accounts.row(name) is not none)
+        == any month: time.YearMonth { @invoices.row((name, month)) is not none }
+    }
+}
+
+// No record is on two invoices.
+spec fn State.invoices_are_disjoint(self) -> Bool {
+  every name: FamilyName, one: time.YearMonth, other: time.YearMonth, number: RecordNumber {
+    if @is_on_invoice(name, one, number) and @is_on_invoice(name, other, number) { one == other }
+  }
+}
+
+// Each invoice's charge is the sum of those on the bills that it covers.
+spec fn State.charges_are_true(self) -> Bool {
+  every name: FamilyName, month: time.YearMonth {
+    if @invoices.row((name, month)) is some(invoice) {
+      invoice.family == name and invoice.month == month and @has_true_charge(invoice)
+    }
+  }
+}
+
+spec fn State.has_true_charge(self, invoice: Invoice) -> Bool {
+  ranges.is_tidy(invoice.priced, @next_number(invoice.family))
+    and invoice.charge.units
+      == ranges.numbers(invoice.priced).sum(number => @charge_of(invoice.family, number))
+}
+
+// What a family's invoices have asked for, plus what's carried forward, is what they've charged.
+spec fn State.money_adds_up(self) -> Bool {
+  every name: FamilyName {
+    @asked(name) + @account(name).carried_forward.units == @charged(name)
+  }
+}
+
+spec fn State.asked(self, name: FamilyName) -> Int {
+  @invoices.sum(invoice => if invoice.family == name { invoice.due.units } else { 0 })
+}
+
+spec fn State.charged(self, name: FamilyName) -> Int {
+  @invoices.sum(invoice => if invoice.family == name { invoice.charge.units } else { 0 })
+}
+
+// That goes for a new store, and for one that was saved before there were invoices.
+pub proof fn empty_books_balance(state: State) {
+  require identical(state.accounts, State.new().accounts)
+    and identical(state.invoices, State.new().invoices)
+  claim state.books_balance()
+}
+
+// Whether a family isn't in the plan, and has no answer, waiting record or invoice.
+spec fn State.is_stranger(self, plan: Plan, name: FamilyName) -> Bool {
+  not plan.families.has(name)
+    and (every number: RecordNumber { @answers.row((name, number)) is none })
+    and @waiting.count_in(:under(name)) == 0
+    and every month: time.YearMonth { @invoices.row((name, month)) is none }
+}
+
+spec fn State.has_books_of(self, earlier: State) -> Bool {
+  identical(@accounts, earlier.accounts) and identical(@invoices, earlier.invoices)
+}
+
+// Whether all that pricing reads or writes is as it was.
+spec fn State.has_pricing_of(self, earlier: State) -> Bool {
+  identical(self, State { ..earlier, accounts: @accounts, invoices: @invoices })
+}
+
+spec fn State.keeps_invoices_of(self, earlier: State) -> Bool {
+  every name: FamilyName, month: time.YearMonth {
+    earlier.invoices.row((name, month)) is none
+      or @invoices.row((name, month)) == earlier.invoices.row((name, month))
+  }
+}
+
+// Whether `invoice` is the one new invoice since `earlier`, and its family's account shows it.
+spec fn State.has_issued(self, earlier: State, invoice: Invoice) -> Bool {
+  (name, key) = (invoice.family, (invoice.family, invoice.month))
+  @has_pricing_of(earlier)
+    and earlier.invoices.row(key) is none
+    and @invoices.row(key) == invoice
+    and @invoices.differs_only_at(earlier.invoices, key)
+    and @accounts.differs_only_at(earlier.accounts, name)
+    and @accounts.row(name) is some(account)
+    and earlier.is_left_by(name, invoice, account)
+}
+
+// Whether each invoice among `outcomes` is saved under the month that was asked for, and no other
+// has been issued since `earlier`.
+spec fn State.saved_invoices(
+  self,
+  earlier: State,
+  batch: [Submission],
+  outcomes: [Outcome],
+) -> Bool {
+  outcomes.size <= batch.size
+    and (every i in 0..outcomes.size {
+      if batch[i] is :request(request) and outcomes[i] is :statement(:invoice(shown)) {
+        @invoices.row((request.family, request.month)) == shown
+      }
+    })
+    and every name: FamilyName, month: time.YearMonth {
+      @invoices.row((name, month)) == earlier.invoices.row((name, month))
+        or any i in 0..outcomes.size {
+          batch[i] is :request(request)
+            and request.ask is :invoice
+            and request.family == name
+            and request.month == month
+        }
+    }
+}
+
+proof fn issuing_keeps_accounts(earlier: State, later: State, plan: Plan, invoice: Invoice) {
+  require earlier.accounts_agree() and earlier.invoices_are_disjoint()
+  require earlier.is_invoice_for(plan, invoice.family, invoice.month, invoice)
+  require later.has_issued(earlier, invoice)
+  claim later.accounts_agree() and later.invoices_are_disjoint()
+
+  prove every name: FamilyName, month: time.YearMonth, number: RecordNumber {
+    later.is_on_invoice(name, month, number)
+      == (earlier.is_on_invoice(name, month, number)
+        or (name == invoice.family and month == invoice.month and invoice.covers(number)))
+  }
+
+  prove every number: RecordNumber {
+    if invoice.covers(number) { earlier.account(invoice.family).is_open(number) }
+  }
+}
+
+// New answers don't change what was invoiced.
+proof fn pricing_keeps_books(earlier: State, later: State) {
+  require earlier.is_in_order() and later.is_in_order() and earlier.books_balance()
+  require later.keeps_answers_of(earlier) and later.has_books_of(earlier)
+  claim later.books_balance()
+
+  prove every name: FamilyName { earlier.next_number(name) <= later.next_number(name) } by {
+    prove earlier.answers.row((name, later.next_number(name))) is none
+  }
+
+  prove later.accounts_agree()
+  prove every name: FamilyName, month: time.YearMonth {
+    if earlier.invoices.row((name, month)) is some(invoice) { later.has_true_charge(invoice) }
+  } by {
+    if earlier.invoices.row((name, month)) is some(issued) {
+      charge_is_fixed(earlier, later, issued)
+    }
+  }
+}
+
+proof fn charge_is_fixed(earlier: State, later: State, invoice: Invoice) {
+  require earlier.is_in_order()
+    and later.keeps_answers_of(earlier)
+    and earlier.has_true_charge(invoice)
+  require earlier.next_number(invoice.family) <= later.next_number(invoice.family)
+  claim later.has_true_charge(invoice)
+
+  prove every number in ranges.numbers(invoice.priced) {
+    later.charge_of(invoice.family, number) == earlier.charge_of(invoice.family, number)
+  }
+}

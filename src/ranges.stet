@@ -9,6 +9,8 @@ pub spec fn has(ranges: Ranges, number: Int) -> Bool {
 }
 
 pub spec fn numbers(ranges: Ranges) -> [Int] {
+  claim every number in result { has(ranges, number) }
+
   ranges.flat_map(range => range_list(range.0, range.1 + 1))
 }
 

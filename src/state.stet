@@ -99,6 +99,8 @@ pub State is saved_state.Stored {
     if not tx.skips_proof {
       proved require if before.is_valid() { after.is_valid() }
       proved require if before.is_valid() { answers_are_final and only_in_turn and none_is_dropped }
+      proved require if before.is_valid() and before.books_balance() { after.books_balance() }
+      proved require invoices_are_final
     }
   }
 }
@@ -137,6 +139,13 @@ pub fn State.submit_some(
     if batch.all(sent => not sent.is_record_of(name)) { @leaves_alone(old self, name) }
   }
 
+  // No record is on two invoices, and what they ask for and carry forward is what they cover.
+  spec was_balanced = was_valid and (old self).books_balance()
+  claim if was_balanced { @books_balance() }
+
+  // An invoice that's sent is saved, and none is changed, or issued without being asked for.
+  claim @keeps_invoices_of(old self) and @saved_invoices(old self, batch, result)
+
   waiting_before = @waiting.size()
   var outcomes = List<Outcome>(), request_work = 0
   for done, sent in batch {
@@ -149,15 +158,20 @@ pub fn State.submit_some(
       if batch.all(each => not each.is_record_of(name)) { @leaves_alone(old self, name) }
     }
 
+    invariant if was_balanced { @books_balance() }
+    invariant @keeps_invoices_of(old self) and @saved_invoices(old self, batch, outcomes)
+
     spec before = self
     match sent {
       :record(record) => {
         refusal = @submit(plan, record)
+        prove if was_balanced { @books_balance() } by { pricing_keeps_books(before, self) }
         outcomes.push(if refusal is some(reason) { :refused(reason) } else { :accepted })
       }
       :request(request) => {
         request_work += @work_for(request.family, request.month)
         statement = @ask(plan, request)
+        prove if was_valid { @is_valid() } by { past_is_fixed(before, self) }
         request_work += statement.size()
         outcomes.push(:statement(statement))
       }
@@ -214,7 +228,7 @@ pub fn State.submit(edit self, plan: Plan, record: Record, quotas: Quotas = Quot
 
   // No answer changes, no other family is touched, and this one stays within its minutes.
   claim @keeps_answers_of(old self)
-  claim @differs_only_in(old self, record.family)
+  claim @differs_only_in(old self, record.family) and @has_books_of(old self)
   claim @keeps_to_minutes(old self, plan)
 
   // The outcome is true, and no other record is added, lost or replaced.
@@ -267,7 +281,7 @@ fn State.price_waiting(edit self, plan: Plan, family: Family, name: FamilyName) 
   proved require plan.families.get(name) == family
 
   claim @is_at_gap(name) and @keeps_answers_of(old self) and @differs_only_in(old self, name)
-  claim @keeps_to_minutes(old self, plan)
+  claim @keeps_to_minutes(old self, plan) and @has_books_of(old self)
 
   spec was_in_order = (old self).is_in_order() and (old self).usage_adds_up()
   claim if was_in_order { @is_in_order() and @has_records_of(old self, none) }
