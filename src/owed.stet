@@ -105,7 +105,7 @@ pub fn Owed.take_answered(edit self, state: State, families: Set<FamilyName>) ->
   answered
 }
 
-spec fn is_each_family_in_order(ids: [RecordId]) -> Bool {
+pub spec fn is_each_family_in_order(ids: [RecordId]) -> Bool {
   every later in 0..ids.size, i in 0..later { ids[i].0 != ids[later].0 or ids[i].1 <= ids[later].1 }
 }
 

@@ -352,6 +352,18 @@ pub fn State.moved_since(self, moves: Int) -> Set<FamilyName>? {
   if is_complete { families } else { none }
 }
 
+// What we trust of the store's history, for a state that came after `earlier`: if a family's turn
+// has moved since, the count has too, and any list of the families that moved has this one.
+pub spec fn State.remembers(self, earlier: State) -> Bool {
+  if @moves() returns now and earlier.moves() returns then {
+    every name: FamilyName {
+      if @next_number(name) != earlier.next_number(name) {
+        now != then and if @moved_since(then) returns some(moved) { moved.has(name) }
+      }
+    }
+  }
+}
+
 pub fn State.waiting_ids(self) -> List<RecordId> {
   // It lists every waiting record once, and no other.
   claim every id: RecordId { result.has(id) == (@waiting.row(id) is not none) }
