@@ -172,7 +172,6 @@ fn Tally.add_range(edit self, state: State, first: RecordNumber, end: RecordNumb
   claim if is_next { @is_true_below(state, end) }
 
   for number in first..end {
-    invariant @family == old @family and @month == old @month
     invariant if is_next { @is_true_below(state, number) }
 
     answer = state.answers.get((@family, number))

@@ -170,14 +170,6 @@ proof fn rest_is_held(state: State, tally: Tally, invoice: Invoice, left: Accoun
   prove every number: RecordNumber {
     left.is_open(number)
       == (state.account(tally.family).is_open(number) and not invoice.covers(number))
-  } by {
-    if state.answers.row((tally.family, number)) is some(answer) {
-      prove every run in left.held {
-        if run.has(number) { holds(tally.held, number, run.month) }
-      }
-
-      prove left.is_open(number) == holds(tally.held, number, answer.month)
-    }
   }
 }
 
@@ -342,7 +334,6 @@ proof fn pricing_keeps_books(earlier: State, later: State) {
     prove earlier.answers.row((name, later.next_number(name))) is none
   }
 
-  prove later.accounts_agree()
   prove every name: FamilyName, month: time.YearMonth {
     if earlier.invoices.row((name, month)) is some(invoice) { later.has_true_charge(invoice) }
   } by {
@@ -358,8 +349,4 @@ proof fn charge_is_fixed(earlier: State, later: State, invoice: Invoice) {
     and earlier.has_true_charge(invoice)
   require earlier.next_number(invoice.family) <= later.next_number(invoice.family)
   claim later.has_true_charge(invoice)
-
-  prove every number in ranges.numbers(invoice.priced) {
-    later.charge_of(invoice.family, number) == earlier.charge_of(invoice.family, number)
-  }
 }

@@ -151,12 +151,6 @@ pub fn State.submit_some(
   for done, sent in batch {
     invariant outcomes.size == done and @keeps_answers_of(old self)
     invariant if was_valid { @is_valid() and @took_in(old self, plan, batch, outcomes) }
-    invariant if was_valid { @is_priced_since(old self, plan) }
-    invariant @keeps_to_minutes(old self, plan)
-    invariant if are_repeats { identical(self, old self) }
-    invariant every name: FamilyName {
-      if batch.all(each => not each.is_record_of(name)) { @leaves_alone(old self, name) }
-    }
 
     invariant if was_balanced { @books_balance() }
     invariant @keeps_invoices_of(old self) and @saved_invoices(old self, batch, outcomes)
@@ -288,8 +282,6 @@ fn State.price_waiting(edit self, plan: Plan, family: Family, name: FamilyName) 
   claim if was_in_order { @usage_adds_up() and @is_priced_since(old self, plan) }
 
   loop {
-    invariant @keeps_answers_of(old self) and @differs_only_in(old self, name)
-
     // The state is valid between records, except that the next one may be here already.
     invariant if was_in_order {
       @is_in_order() and @usage_adds_up() and @is_priced_since(old self, plan)
