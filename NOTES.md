@@ -1,7 +1,10 @@
 # Notes
 
 ## Open questions about the spec
-There are none.
+- **Can one invoice be far larger than a family's?** We assume not, and draw up each in one step.
+  Pricing pauses meanwhile, for about two seconds per million records that the family has uninvoiced.
+  Seven million worked. One whose ranges pass the store's 64 MiB for a change can't be issued, and
+  nor can one for over 922 trillion. The connection then ends, and nothing of that change is saved.
 
 ## Rules that must always hold
 1. My family pays what it would if its records were priced one at a time, by their numbers, however

@@ -1,7 +1,8 @@
 # Phone call pricing
 A TCP server that prices phone call records. Clients send records without waiting for replies. Each
 family's are priced in the order of their numbers, since its lines share included minutes, and other
-families' records overtake any that wait on a gap. Every answer is on disk before it's sent.
+families' records overtake any that wait on a gap. Every answer is on disk before it's sent. It
+also issues each family's monthly invoice.
 
     stet build
     tmp/main --listen 127.0.0.1:7000 --plan plan.json --data data
@@ -23,8 +24,8 @@ with line breaks added:
       {"offset":60,"band":"off_peak","seconds":35,"rounding_seconds":1,"included_seconds":0,"rate":0.0300,"charge":0.0180}]}
 
 SIGTERM or Ctrl-C stops the server, which then prints a count of the records that are still waiting,
-and a `still_waiting` line for each. They go on waiting after a restart. It takes records for about
-three more seconds first, and a client has to send again any that it got no reply to.
+and a `still_waiting` line for each. They go on waiting after a restart. It takes records and
+requests for about three more seconds first, and a client has to send again any that got no reply.
 
 There's no sign-in and no TLS, so listen only where the records department alone can connect.
 
@@ -47,12 +48,47 @@ record again is always safe, and is the way to fetch an answer that was missed.
 | `priced` | yes | The bill, with an item for each stretch of the call in one band. `offset` is where that begins in the call, and `allowance_left` is in seconds. |
 | `unrated` | yes | No prefix matches. The record has taken its turn. |
 | `refused` | yes | It wasn't saved. `reason` is `conflict` (a different record has that number), `unknown_family`, `unknown_line` or `too_many_waiting`. |
-| `malformed` | yes | The connection's line number `input_line` isn't a valid record, and `error` says why. |
+| `malformed` | yes | The connection's line number `input_line` isn't a valid record or request, and `error` says why. |
 | `waiting` | no | It's saved, and waits for the record numbered `missing`. Its answer will follow. |
 | `still_waiting` | no | The same, but the server is stopping, or the client has closed its sending side. |
 | `closing` | | The connection ends. `reason` is `shutdown`, `idle`, `busy`, `store_down`, `not_json`, `line_too_long` or `unfinished_line`. |
 
 If a record is lost for good, fill its gap with a call of 0 seconds.
+
+## Invoices
+A line that has `ask`, and isn't a valid record, is a request:
+
+    {"ask":"invoice","family":"smith","month":"2027-01"}
+
+That issues the family's invoice for the month. It covers each answered record that no invoice has
+covered yet, and whose month is that one or earlier, so a late record goes on the next one. It's on
+disk before it's sent, and asking again gets the same reply. After the two records above, that's:
+
+    {"status":"invoice","family":"smith","month":"2027-01","priced":[[1,2]],"unrated":[],"late_calls":0,"lines":[
+      {"line":"447700900001","calls":1,"billed_seconds":90,"included_seconds":90,"charge":0.0000},
+      {"line":"447700900002","calls":1,"billed_seconds":96,"included_seconds":30,"charge":0.0480}],
+     "charge":0.0480,"brought_forward":0.0000,"due":0.0400,"carried_forward":0.0080,"allowance_left":0,"waiting":0,"next_number":3}
+
+| Field | Meaning |
+|-|-|
+| `priced`, `unrated` | The numbers that it covers, as the fewest ascending ranges. |
+| `late_calls` | How many of the priced ones belong to earlier months. |
+| `lines` | The totals for each line that has a priced record here, sorted as text. |
+| `charge` | The total. |
+| `brought_forward` | What the family's most recently issued invoice carried forward, or 0. |
+| `due`, `carried_forward` | Those two added and rounded down to 0.01, and the remainder. |
+| `allowance_left` | The seconds left of that month's included minutes, under the loaded plan. |
+| `waiting`, `next_number` | How many of the family's records are waiting, and whose turn is next. |
+
+`"ask":"draft"` saves nothing, and shows what `invoice` would give now, with the status `draft`. For
+a month that's been invoiced, it gets that invoice. A family that isn't in the plan, and has no saved
+record or invoice, is `refused` with its `family`, the `month` and the reason `unknown_family`.
+
+Requests share a connection with records, and take effect in the order that all were sent. Each gets
+one reply, in order among the connection's requests. A request's time grows with what its family has
+yet to be invoiced for, and not with what's been invoiced.
+
+Data from before there were invoices opens as it is. Once one is issued, an older build refuses it.
 
 ## What's proved
 **The plan**
@@ -82,39 +118,57 @@ If a record is lost for good, fill its gap with a call of 0 seconds.
   quota was full, but not how large the quotas are.
 - No answer ever changes, and a family with no record in the batch isn't touched.
 
+**Invoices**
+- An invoice or a draft covers just the family's answered records that are on no invoice, and whose
+  month is that one or earlier. Each of its fields is as the table above says. No record is on two
+  invoices.
+- What a family's invoices have asked for, plus what's now carried forward, is exactly the sum of
+  the charges on the bills that they cover. Less than 0.01 is carried forward.
+- An issued invoice never changes, and any later request for its month gets it. One is issued only
+  when it's asked for, and is saved in the same change. A draft or a refusal changes nothing.
+- No request changes a record, an answer, a turn or the minutes that were used.
+- A request is refused just when its family isn't in the plan, and has no record or invoice.
+
 **Who is told what**
-- Of the answers that a connection is owed in the families that it looks at, it takes just those
-  that are ready, each as often as it's owed, and each family's in order. It keeps the rest, and its
-  list for `still_waiting` has each of those once. Choosing the families is only tested.
+- Each time that a connection looks, it takes every answer that it's owed and that's ready, each as
+  often as it's owed, and each family's in order. It keeps the rest, and its list for `still_waiting`
+  has each of those once. Its test for whether to look never says no while one is ready. This trusts
+  the store's history, as `State.moves` and `State.moved_since` pass it on: if a family's turn has
+  moved since the last look, the count has changed, and any list of those that moved has that family.
 - The list that a shutdown takes from the store has every waiting record once, and no other.
 
 ### Where the proofs stop
 They cover the calls that return, and don't rule out a panic, which saves nothing of its change.
-They take the store's tables and the time zones' rules on trust. Those about batches start from a
-valid state. A new store is proved to be valid, and every change to leave it so, but that isn't
-checked of the files at startup.
+They take the store's tables and the time zones' rules on trust. Those about batches and invoices
+start from a valid state. A new store is proved to be valid, and every change to leave it so, but
+that isn't checked of the files at startup.
 
-Four rules are also checked on every change, and nothing is saved if one is broken: an answer never
-changes, it's made only in its turn, a waiting record stays until it's answered, and the minutes
-used equal those on the bills. It's proved that the first three checks never fail. The fourth rule
-is proved as it's stated above, but not in the form that's checked.
+Six rules are also checked on every change, and nothing is saved if one is broken: an answer never
+changes, it's made only in its turn, a waiting record stays until it's answered, an invoice never
+changes, the minutes used equal those on the bills, and what's charged but isn't asked for is
+carried forward. It's proved that the first four checks never fail. The last two rules are proved as
+they're stated above, but not in the form that's checked.
 
 ### What's only tested
-- Reading JSON, both the plan's and a record's, and writing replies. That a good plan loads, and
-  that one which lists a prefix, a family or a line twice doesn't.
+- Reading JSON (the plan's, a record's or a request's) and writing replies. That a good plan loads,
+  and that one which lists a prefix, a family or a line twice doesn't.
 - That a connection submits the records that it read, counts an answer as owed for each one that's
   accepted, wakes when one is ready, and sends what it takes. That a shutdown prints its list.
+- That requests take effect in their place among the records, and get their replies in order.
+- That other clients are priced during a run of 100,000 requests, and that history doesn't slow one.
 - That a shutdown takes what was sent before it, and accounts for it to clients that go on sending.
 - That 100,000 waiting records don't slow the others down, and that the largest bills can be saved.
 - That a client hears only of what's on disk, and that it survives a crash or a failing disk.
 - The limits on a line, the time limits for a line and a silent client, and the quota of 10,000.
 
-A plain model, which prices one second at a time, is compared with every field of the answers, on
-generated plans in four time zones. It's also compared with all that three clients and the operator
-hear, through repeats, conflicts, hang-ups, power failures and changes of plan.
+A plain model, which prices one second at a time, is compared with every field of the answers and
+invoices, on generated plans in four time zones. It's also compared with all that three clients and
+the operator hear, through repeats, conflicts, hang-ups, power failures and changes of plan.
 
 Nothing tests the quota of a million at its real size, the 32 MB that a client may send ahead,
-dropping a client that reads nothing for a minute, or `closing` because the server is `busy`.
+dropping a client that reads nothing for a minute, or `closing` because the server is `busy`. Opening
+data from a build without invoices was tried only by hand.
 
 On four cores that it shared with its clients, the server priced 300,000 shuffled records from 50
-connections in 22 seconds (test/load.py).
+connections in 22 seconds (test/load.py). It issued 100,000 invoices of one call each in 3 seconds
+(test/invoices.py).

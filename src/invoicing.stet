@@ -23,6 +23,7 @@ fn Statement.size(self) -> Int {
   }
 }
 
+// Replies to a request, and saves the invoice if that issues one.
 pub fn State.ask(edit self, plan: Plan, request: Request) -> Statement {
   spec key = (request.family, request.month)
   spec was_valid = (old self).is_in_order() and (old self).books_balance()
@@ -41,7 +42,7 @@ pub fn State.ask(edit self, plan: Plan, request: Request) -> Statement {
   claim if result is :invoice(shown) { @invoices.row(key) == shown }
   claim @invoices.differs_only_at(old @invoices, key)
 
-  // Any other gets the right invoice, which is saved if that's what was asked for.
+  // A new month gets the right invoice, which is saved if that's what was asked for.
   claim if was_valid and (old @invoices).row(key) is none {
     match result {
       :invoice(shown) => request.ask is :invoice

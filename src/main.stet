@@ -1,6 +1,6 @@
 // pricing --listen HOST:PORT --plan FILE [--data DIR]
 //
-// A server that prices phone call records. README.md describes its protocol.
+// A server that prices and invoices phone call records. README.md describes its protocol.
 import cli
 import io
 import net

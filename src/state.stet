@@ -95,7 +95,7 @@ pub State is saved_state.Stored {
     tx.guard_rule("what's charged and isn't asked for is carried forward", money_adds_up)
 
     // No change can break those rules, or leave a state that the claims below don't cover. Being
-    // valid includes that the minutes add up.
+    // valid includes that the minutes add up, and balanced books that the money does.
     if not tx.skips_proof {
       proved require if before.is_valid() { after.is_valid() }
       proved require if before.is_valid() { answers_are_final and only_in_turn and none_is_dropped }
@@ -151,7 +151,6 @@ pub fn State.submit_some(
   for done, sent in batch {
     invariant outcomes.size == done and @keeps_answers_of(old self)
     invariant if was_valid { @is_valid() and @took_in(old self, plan, batch, outcomes) }
-
     invariant if was_balanced { @books_balance() }
     invariant @keeps_invoices_of(old self) and @saved_invoices(old self, batch, outcomes)
 
