@@ -1,10 +1,10 @@
 # Notes
 
 ## Open questions about the spec
-- **Can one invoice be far larger than a family's?** We assume not, and draw up each in one step.
-  Pricing pauses meanwhile, for about two seconds per million records that the family has uninvoiced.
-  Seven million worked. One whose ranges pass the store's 64 MiB for a change can't be issued, and
-  nor can one for over 922 trillion. The connection then ends, and nothing of that change is saved.
+- **Should a late record get back the minutes that the next month's calls have used?** We assume
+  not, since a second is used only once, and a call can't use a later month's. So if a February call
+  has used January's last minutes, a January call with a higher number is charged, even while
+  February's own are unused. Without `rollover_from`, that call would have been free.
 
 ## Rules that must always hold
 1. My family pays what it would if its records were priced one at a time, by their numbers, however
@@ -22,11 +22,24 @@
 8. What my invoices have asked me to pay, plus what's now carried forward, is exactly the sum of the
    charges that they cover.
 9. An issued invoice never changes, and no request changes what any call costs.
+10. A family that has never had `rollover_from` gets just the answers and invoices that it would if
+    there were no such setting.
+11. Minutes roll over only once: my call is paid for only by its own month's minutes and those of
+    the month before.
 
 ## Other rules
 - Numbers count each family's records, from 1.
-- Included minutes are for a calendar month, with nothing carried over. A call draws on the month in
-  which it began, however late its record comes.
+- Included minutes are for a calendar month. A call's month is the one in which it began, however
+  late its record comes.
+- From a family's `rollover_from` on, what a month leaves unused can pay for the next month's calls,
+  and then lapses. A call uses those seconds first. A month with no calls rolls over whole, and
+  nothing waits for an invoice or for today's date.
+- `included_seconds` counts both kinds. So does `allowance_left`, which is the seconds that another
+  call in that month could use.
+- Each month has the minutes that the loaded plan gives, less those that have been used. A second
+  stays used, in the month that it came from, even if `rollover_from` is changed or removed.
+- Minutes that were used before there was rollover count as their own month's.
+- A `rollover_from` that isn't a real `YYYY-MM`, even `null`, stops the server from starting.
 - A call that's split is rounded once, as a whole. The added seconds cost the rate of its last one.
 - A record that no prefix matches takes its turn, and is unrated. One that's refused leaves a gap.
 - If a family leaves the plan, its waiting records go on waiting, since the record that would fill
@@ -40,7 +53,8 @@
 - Peak hours are one stretch within a day, the same on each listed day. An `until` of 00:00 is the
   end of the day.
 - A record is priced by the plan that's loaded when its turn comes. Its family and line are checked
-  when it arrives. If a family's minutes are cut to less than it has used, it has none left.
+  when it arrives. If a family's minutes are cut to less than it has used of a month's, that month
+  has none left, and takes none from another.
 - An unrated answer is final. To price that call after its prefix is added, send it under a new
   number.
 - A record is the same one if its six fields have the same values. Other fields are ignored. `start`
@@ -55,6 +69,10 @@
   whatever today's date.
 - A record's month is fixed when it's answered, priced or unrated, even if the time zone changes.
 - An invoice asks for whole hundredths, and the rest goes to the family's next one to be issued.
+- An invoice or a draft is drawn up in one step. Pricing pauses meanwhile, for about two seconds per
+  million records that the family has uninvoiced. One whose ranges pass the store's 64 MiB for a
+  change can't be issued, and nor can one for over 922 trillion. The connection then ends, and
+  nothing of that change is saved.
 - A draft saves nothing. Any request for a month that's been invoiced gets that invoice, whole.
 - Lines and families that have left the plan are still invoiced, and such a family has no allowance
   left. A request is refused only if its family isn't in the plan, and has no saved record or invoice.
