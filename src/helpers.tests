@@ -18,6 +18,11 @@ pub fn sample_plan() -> Plan {
   plan_from(plan_json) catch e { panic("bad plan: {e}") }
 }
 
+// The sample plan's file, with this JSON as the Smiths' `rollover_from`.
+pub fn with_rollover(setting: Str) -> Text {
+  plan_json.replace(`"smith",`, `"smith", "rollover_from": ` + setting + ",")
+}
+
 pub fn record(
   family: FamilyName,
   number: RecordNumber,

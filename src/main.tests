@@ -5,7 +5,7 @@ import server/scenarios {
   checkpoint, close, send_sigterm, wait, power_loss, run_command, set_disk_fault, start,
   write_bytes, write_bytes_until, write_file,
 }
-import ./helpers { landline, plan_json, record }
+import ./helpers { landline, plan_json, record, with_rollover }
 import ./model { Call, Model, Prices, Query }
 import ./records { CallSeconds, FamilyName, PhoneNumber, Record, RecordId, RecordNumber }
 import ./state { Submission }
@@ -273,6 +273,27 @@ test "the server doesn't start with a bad plan" {
     ended = run_command("--listen 127.0.0.1:8090 --plan plan.json")
     expect ended.exit_code == 2
     expect ended.stderr == "error: \"plan.json\":7: off_peak_rate must be 0 to 1000000\n"
+  })
+}
+
+test "the server doesn't start with a rollover_from that isn't a real month" {
+  scenarios.run(main, autostart: false, () => {
+    setting = each(
+      `"2027-13"`,
+      `"2027-01-01"`,
+      "true",
+      `"2027-00"`,
+      `"2027-1"`,
+      `""`,
+      "202701",
+      "null",
+      "[]",
+      `{"year":2027,"month":1}`,
+    )
+    write_file("plan.json", with_rollover(setting))
+    ended = run_command("--listen 127.0.0.1:8090 --plan plan.json")
+    expect ended.exit_code == 2
+    expect ended.stderr.contains("rollover_from")
   })
 }
 

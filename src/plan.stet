@@ -10,7 +10,14 @@ import ./tariff { Destination, Tariff }
 pub type Minutes = Int where 0 <= it <= 1_000_000_000
 
 // The lines share `included_minutes` in each calendar month.
-pub data Family is Json { name: FamilyName, included_minutes: Minutes, lines: List<PhoneNumber> }
+pub data Family {
+  name: FamilyName,
+  included_minutes: Minutes,
+  rollover_from: time.YearMonth? = none,  // The first month whose unused minutes roll over.
+  lines: List<PhoneNumber>,
+}
+
+pub Family is Json { null_is_none = false }
 
 pub data Plan { schedule: Schedule, tariff: Tariff, families: Map<Text, Family> }
 

@@ -1,4 +1,4 @@
-import ./helpers { plan_from, plan_json }
+import ./helpers { plan_from, plan_json, with_rollover }
 
 // Returns what's wrong with the sample plan after an edit.
 fn problem(original: Str, replacement: Str) -> Text {
@@ -24,4 +24,10 @@ test "peak hours end after they begin, and at midnight at the latest" {
 test "a destination's name can't be too long for a full quota of its bills to be saved" {
   plan_text = plan_json.replace("UK landline", "x".repeat(10_000))
   expect json.decode_strict<PlanFile>(plan_text) fails _
+}
+
+test "a family may name the first month that rolls over" {
+  families = plan_from(with_rollover(`"2027-01"`)).families
+  expect families["smith"].rollover_from == time.YearMonth { year: 2027, month: 1 }
+  expect families["jones"].rollover_from is none
 }
