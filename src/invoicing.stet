@@ -128,7 +128,6 @@ fn State.draw_up(self, plan: Plan, name: FamilyName, month: time.YearMonth) -> (
   lines = tally.sorted_lines(proof_only(self))
   owed = tally.charge + account.carried_forward
   carried_forward = remainder(owed)
-  granted = 60 * (plan.families.get(name)?.included_minutes else 0)
   invoice = Invoice {
     family: name,
     month,
@@ -140,7 +139,7 @@ fn State.draw_up(self, plan: Plan, name: FamilyName, month: time.YearMonth) -> (
     brought_forward: account.carried_forward,
     due: owed - carried_forward,
     carried_forward,
-    allowance_left: max(granted - (@usage.get((name, month))?.seconds else 0), 0),
+    allowance_left: @allowance(plan, name, month).total(),
     waiting: @waiting.count_under(name),
     next_number,
   }

@@ -19,6 +19,12 @@ pub data Family {
 
 pub Family is Json { null_is_none = false }
 
+// The month before `month`, if its unused minutes roll over.
+pub fn Family.month_that_rolls_into(self, month: time.YearMonth) -> time.YearMonth? {
+  first = try @rollover_from
+  if month > first { month.plus_months(-1) } else { none }
+}
+
 pub data Plan { schedule: Schedule, tariff: Tariff, families: Map<Text, Family> }
 
 // An `until` of 00:00 is the end of the day.

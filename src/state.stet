@@ -1,5 +1,5 @@
 // The saved records, and the rules that every change to them has to follow.
-part invoicing, invoicing_terms, sequence, state_terms
+part allowance, invoicing, invoicing_terms, sequence, state_terms
 
 import time
 import server/saved_state
@@ -30,12 +30,23 @@ pub type State {
 data Turn { number: RecordNumber }
 
 // There's no bill if no prefix matched the number that was dialed.
-pub data Answer { record: Record, month: time.YearMonth, bill: Bill? }
+pub data Answer {
+  record: Record,
+  month: time.YearMonth,
+  bill: Bill?,
+  // How many of the bill's included seconds were the month before's.
+  rolled_over_seconds: Size = 0,
+} where rolled_over_seconds <= (bill?.included_seconds else 0)
 
 fn Answer.included_seconds(self) -> Size { @bill?.included_seconds else 0 }
 
-// How much of its included minutes a family has used in one month.
-data Usage { seconds: Size }
+fn Answer.own_seconds(self) -> Size { @included_seconds() - @rolled_over_seconds }
+
+// The month whose minutes the call began with.
+fn Answer.earliest_month(self) -> time.YearMonth {
+  if @rolled_over_seconds == 0 { return @month }
+  @month.plus_months(-1) else panic("rolled-over seconds came from an earlier month")
+}
 
 pub type Refusal =
   | conflict          // A different record already has this family and number.
@@ -74,12 +85,23 @@ pub State is saved_state.Stored {
     usage_adds_up = after.answers.totals_match(
       before.answers,
       key: answer => (answer.record.family, answer.month),
-      amount: answer => answer.included_seconds(),
+      amount: answer => answer.own_seconds(),
       totals: after.usage,
       totals_before: before.usage,
       total: usage => usage.seconds,
     )
-    tx.guard_rule("the minutes that are used are the ones on the bills", usage_adds_up)
+    rollover_adds_up = after.answers.totals_match(
+      before.answers,
+      key: answer => (answer.record.family, answer.earliest_month()),
+      amount: answer => answer.rolled_over_seconds,
+      totals: after.usage,
+      totals_before: before.usage,
+      total: usage => usage.rolled_over_seconds,
+    )
+    tx.guard_rule(
+      "the minutes that are used are the ones on the bills",
+      usage_adds_up and rollover_adds_up,
+    )
 
     invoices_are_final = after.invoices.all_old_rows(before.invoices, _ => false)
     tx.guard_rule("an invoice is never changed or removed", invoices_are_final)
@@ -247,13 +269,13 @@ pub fn State.submit(edit self, plan: Plan, record: Record, quotas: Quotas = Quot
     return none
   }
 
-  @price(plan, family, record)
+  @price(plan, record)
   prove if was_valid { @usage_adds_up() and @is_priced_since(old self, plan) } by {
     past_is_fixed(old self, self)
   }
 
   spec before = self
-  @price_waiting(plan, family, record.family)
+  @price_waiting(plan, record.family)
   prove if was_valid { @is_priced_since(old self, plan) } by {
     pricing_chains(old self, before, self, plan)
   }
@@ -270,8 +292,8 @@ fn State.has_room_to_wait(self, name: FamilyName, quotas: Quotas) -> Bool {
 }
 
 // Prices a family's waiting records, as far as its next gap.
-fn State.price_waiting(edit self, plan: Plan, family: Family, name: FamilyName) {
-  proved require plan.families.get(name) == family
+fn State.price_waiting(edit self, plan: Plan, name: FamilyName) {
+  proved require plan.families.has(name)
 
   claim @is_at_gap(name) and @keeps_answers_of(old self) and @differs_only_in(old self, name)
   claim @keeps_to_minutes(old self, plan) and @has_books_of(old self)
@@ -291,16 +313,16 @@ fn State.price_waiting(edit self, plan: Plan, family: Family, name: FamilyName) 
     record = @waiting.get(id) else return
     if record.id() != id { panic("a record waits under its own id") }
     @waiting.remove(id)
-    @price(plan, family, record)
+    @price(plan, record)
     prove if was_in_order { @usage_adds_up() and @is_priced_since(before, plan) } by {
       past_is_fixed(before, self)
     }
   }
 }
 
-fn State.price(edit self, plan: Plan, family: Family, record: Record) {
+fn State.price(edit self, plan: Plan, record: Record) {
   proved require record.number == @next_number(record.family)
-  proved require plan.families.get(record.family) == family
+  proved require plan.families.has(record.family)
 
   claim @answers.row(record.id()) is some(saved)
     and saved.is_priced_by(plan, (old self).used(record.family, saved.month))
@@ -309,24 +331,21 @@ fn State.price(edit self, plan: Plan, family: Family, record: Record) {
   claim @answers.row(record.id()) is some(saved) and saved.record == record and {
     spec used_before = (old self).used(record.family, saved.month)
     spec used_after = @used(record.family, saved.month)
-    spec granted = family.included_minutes * 60
+    spec granted = 60 * (plan.families.get(record.family)?.included_minutes else 0)
     used_after == used_before + saved.included_seconds()
       and used_after <= max(granted, used_before)
       and (saved.bill is none or saved.bill?.allowance_left == max(granted - used_after, 0))
   }
 
   month = plan.schedule.month_at(record.start.moment())
-  used = @usage.get((record.family, month))?.seconds else 0
-
-  // More may have been used than the plan gives, if it was cut back during the month.
-  allowance = max(family.included_minutes * 60 - used, 0)
+  allowance = @allowance(plan, record.family, month)
   bill = tariff.find_destination(plan.tariff, record.dialed)
-    .map(destination => pricing.price(plan.schedule, destination, record, allowance))
-  answer = Answer { record, month, bill }
-  if answer.included_seconds() > 0 {
-    @usage.put((record.family, month), Usage { seconds: used + answer.included_seconds() })
-  }
+    .map(destination => pricing.price(plan.schedule, destination, record, allowance.total()))
 
+  // The rolled-over seconds go first, since they lapse first.
+  rolled_over_seconds = min(bill?.included_seconds else 0, allowance.rolled_over)
+  answer = Answer { record, month, bill, rolled_over_seconds }
+  @use_minutes(answer)
   @answers.insert(record.id(), answer)
   @turns.put(record.family, Turn { number: record.number + 1 })
 }

@@ -1,4 +1,5 @@
-import ./helpers { plan_from, plan_json, record, sample_plan }
+import ./helpers { plan_from, plan_json, record, sample_plan, with_rollover }
+import ./records { CallSeconds }
 
 // Submits a record that can be priced at once, and returns the included seconds on its bill.
 fn included(edit state: State, plan: Plan, call: Record) -> Size {
@@ -207,4 +208,82 @@ test "an invoice reads neither what's been invoiced nor what's held for a later 
   _ = issue(edit state, "jones", january)
   for number in [1, 2, 4, 5] { state.answers.remove(("jones", number)) }
   expect issue(edit state, "jones", february).priced == [(3, 3)]
+}
+
+// The sample plan, with the Smiths' two minutes rolling over from this month on.
+fn rolling_from(month: Str) -> Plan { plan_from(with_rollover("\"{month}\"")) }
+
+// Answers the Smiths' next call, which is billed by the second. Returns its included seconds.
+fn call_in(edit state: State, plan: Plan, month: Str, seconds: CallSeconds) -> Size {
+  number = state.next_number("smith")
+  included(edit state, plan, record("smith", number, seconds, "4477", "{month}-10T12:00:00Z"))
+}
+
+// The `allowance_left` on the Smiths' drafts for these months.
+fn left_in(edit state: State, plan: Plan, months: Str) -> List<Size> {
+  months.words().map(text => {
+    month = time.YearMonth.parse(text) else panic("bad month")
+    :draft(draft) =
+      state.ask(plan, Request { ask: :draft, family: "smith", month }) else panic("it got no draft")
+    draft.allowance_left
+  })
+}
+
+test "minutes roll over from the first month on, into a new year, and only once" {
+  plan = rolling_from("2026-12")
+  var state = State {}
+  expect left_in(edit state, plan, "2026-11 2026-12 2027-01 2027-02") == [120, 120, 240, 240]
+  expect call_in(edit state, plan, "2027-01", 130) == 130
+  expect left_in(edit state, plan, "2026-11 2026-12 2027-01 2027-02") == [120, 0, 110, 230]
+  expect call_in(edit state, plan, "2027-06", 600) == 240
+}
+
+test "rollover holds at the ends of the calendar" {
+  var state = State {}
+  months = "0000-01 0000-02 9999-12"
+  expect left_in(edit state, rolling_from("0000-01"), months) == [120, 240, 240]
+  expect left_in(edit state, rolling_from("9999-12"), months) == [120, 120, 120]
+  expect call_in(edit state, rolling_from("0000-01"), "1970-01", 600) == 240
+}
+
+test "a late call gets only what the next month's calls have left of its minutes" {
+  plan = rolling_from("2027-01")
+  var state = State {}
+  expect call_in(edit state, plan, "2027-02", 100) == 100
+  expect call_in(edit state, plan, "2027-01", 60) == 20
+  expect call_in(edit state, plan, "2027-02", 600) == 120
+}
+
+test "seconds that rolled over stay used when rollover_from is removed, moved or put back" {
+  var state = State {}
+  expect call_in(edit state, rolling_from("2027-01"), "2027-02", 100) == 100
+  for plan in [sample_plan(), rolling_from("2027-02")] {
+    expect left_in(edit state, plan, "2027-01 2027-02") == [20, 120]
+  }
+
+  expect call_in(edit state, sample_plan(), "2027-01", 5) == 5
+  expect left_in(edit state, rolling_from("2027-01"), "2027-01 2027-02") == [15, 135]
+}
+
+test "the loaded plan gives both months' minutes, and one that's overspent takes none of the other's" {
+  var state = State {}
+  expect call_in(edit state, rolling_from("2027-01"), "2027-02", 150) == 150
+  for (minutes, left) in [(1, [0, 30, 90]), (3, [60, 210, 330])] {
+    changed = with_rollover(`"2027-01"`).replace(`minutes": 2`, "minutes\": {minutes}")
+    expect left_in(edit state, plan_from(changed), "2027-01 2027-02 2027-03") == left
+  }
+}
+
+test "the rules refuse to roll seconds over without a bill, or to forget that they did" {
+  plan = rolling_from("2027-01")
+  call = record("smith", 1, 150, start: "2027-02-10T12:00:00Z")
+  expect is_allowed_after(State {}, state => { _ = state.submit(plan, call) })
+  expect not is_allowed_after(State {}, state => {
+    _ = state.submit(plan, call)
+    state.usage.remove(("smith", january))
+  })
+
+  expect not is_allowed_after(State {}, state => {
+    state.usage.put(("smith", january), Usage { seconds: 0, rolled_over_seconds: 1 })
+  })
 }
