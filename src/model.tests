@@ -44,8 +44,11 @@ pub data Prices {
   withdrawn: Slot?,  // A prefix that the plan leaves out.
   smith_minutes: u8,
   jones_minutes: u8,
+  smith_rollover: Nearby?,  // `rollover_from`, in months after the one that `month_end` begins.
+  jones_rollover: Nearby?,
 }
 
+pub type Nearby = Int where -2 <= it <= 1
 pub type Slot = Int where 0 <= it < 4
 pub type Day = mon | tue | wed | thu | fri | sat | sun
 
@@ -55,6 +58,35 @@ fn Prices.until(self) -> Int { min(@from() + (Int(@stays_open) + 1) * 420, 86_40
 
 fn Prices.granted(self, family: Str) -> Int {
   60 * Int(if family == "smith" { @smith_minutes } else { @jones_minutes })
+}
+
+fn Prices.midnight(self) -> Moment { time.parse(@region.month_end) else panic("bad time") }
+
+fn Prices.rollover_from(self, family: Str) -> Text? {
+  shift = try if family == "smith" { @smith_rollover } else { @jones_rollover }
+  months_after("{time.date(@midnight() + 24h * 15).year_month()}", shift)
+}
+
+fn months_after(month: Str, count: Int) -> Text {
+  (year, number) =
+    (month[..4].to_int() else panic("bad year"), month[5..].to_int() else panic("bad month"))
+  index = year * 12 + number - 1 + count
+  "{(index / 12).zero_pad(4)}-{(index % 12 + 1).zero_pad(2)}"
+}
+
+// The months whose minutes can pay for a call in this one, in the order that they're used.
+fn Prices.paying_months(self, family: Str, month: Str) -> List<Text> {
+  previous = months_after(month, -1)
+  if @rollover_from(family) is some(first) and first <= previous {
+    [previous, month]
+  } else {
+    [month]
+  }
+}
+
+fn Prices.family_json(self, family: Str, lines: Str) -> Text {
+  rollover = @rollover_from(family).map(first => "\"rollover_from\":\"{first}\",") else ""
+  "\{\"name\":\"{family}\",\"included_minutes\":{@granted(family) / 60},{rollover}\"lines\":[{lines}]}"
 }
 
 fn money(units: Int) -> Text { "{units / 10_000}.{(units % 10_000).zero_pad(4)}" }
@@ -77,27 +109,30 @@ pub fn Prices.json(self) -> Text {
   }
 
   days = Day.all.filter(day => not @days_off.has(day)).map(day => "\"{day.name}\"")
+  smith = @family_json("smith", `"447700900001","447700900002"`)
+  jones = @family_json("jones", `"447700900003"`)
   """
     \{"time_zone":"{@region.zone_name}","destinations":[{destinations.join(",")}],
     "peak":\{"days":[{days.join(",")}],"from":"{clock(@from())}","until":"{clock(@until())}"},
-    "families":[
-    \{"name":"smith","included_minutes":{@smith_minutes},"lines":["447700900001","447700900002"]},
-    \{"name":"jones","included_minutes":{@jones_minutes},"lines":["447700900003"]}]}
+    "families":[{smith},{jones}]}
     """
 }
 
 // A call begins `lead` seconds before an edge. The peak hours are those just after the month's end.
 pub data Call { callee: Callee, edge: Edge, lead: u8, length: Length }
-pub type Edge = peak_begins | peak_ends | month_ends | clocks_change
+pub type Edge = peak_begins | peak_ends | month_ends | clocks_change | mid_month(Nearby)
 pub type Length = seconds(u8) | minutes(u8)
 
 pub fn Call.record(self, prices: Prices, is_smith: Bool, number: RecordNumber) -> Record {
-  midnight = time.parse(prices.region.month_end) else panic("bad time")
+  midnight = prices.midnight()
   edge = match @edge {
     :peak_begins => midnight + 1s * prices.from()
     :peak_ends => midnight + 1s * prices.until()
     :month_ends => midnight
     :clocks_change => time.parse(prices.region.change) else panic("bad time")
+
+    // This is in one of the four months from `month_end` on.
+    :mid_month(shift) => midnight + 24h * (15 + 30 * (shift + 2))
   }
 
   seconds: CallSeconds = match @length {
@@ -124,6 +159,15 @@ data Issued { family: Text, month: Text, carried: Int, line: Text }
 
 pub fn Model.new() -> Model { Model {} }
 
+fn Model.unused(self, prices: Prices, family: Str, month: Str) -> Int {
+  max(prices.granted(family) - (@used.get((family, month)) else 0), 0)
+}
+
+// The seconds that another call in this month could use.
+fn Model.left(self, prices: Prices, family: Str, month: Str) -> Int {
+  prices.paying_months(family, month).sum(each => @unused(prices, family, each))
+}
+
 // A stretch of a call in one band.
 data Stretch { offset: Int, is_peak: Bool, spoken: Int = 0, added: Int = 0, included: Int = 0 }
 
@@ -147,9 +191,7 @@ pub fn Model.price(edit self, prices: Prices, sent: Record) {
     billed += if billed == 0 { deal.first } else { deal.next }
   }
 
-  granted = prices.granted(sent.family)
-  edit used = @used.get_or_insert((sent.family, month), 0)
-
+  paying = prices.paying_months(sent.family, month)
   var stretches = List<Stretch>()
   for second in 0..billed {
     wall = zone.to_local(sent.start.moment() + 1s * min(second, sent.seconds - 1))
@@ -159,8 +201,9 @@ pub fn Model.price(edit self, prices: Prices, sent: Record) {
 
     edit stretch = stretches[stretches.size - 1]
     if second < sent.seconds { stretch.spoken += 1 } else { stretch.added += 1 }
-    if deal.is_included and used < granted {
-      used += 1
+    if deal.is_included
+        and paying.first_where(each => @unused(prices, sent.family, each) > 0) is some(payer) {
+      @used.increment((sent.family, payer))
       stretch.included += 1
     }
   }
@@ -168,7 +211,7 @@ pub fn Model.price(edit self, prices: Prices, sent: Record) {
   line = "\{\"status\":\"priced\",{id},\"month\":\"{month}\",\"prefix\":\"{prefixes[slot]}\","
     + "\"destination\":\"place {slot}\",\"billed_seconds\":{billed},"
     + "\"included_seconds\":{stretches.sum(each => each.included)},"
-    + "\"allowance_left\":{max(granted - used, 0)},"
+    + "\"allowance_left\":{@left(prices, sent.family, month)},"
     + "\"charge\":{money(stretches.sum(each => each.charge(deal)))},"
     + "\"items\":[{stretches.map(each => each.json(deal)).join(",")}]}"
   @answers[(sent.family, sent.number)] = line
@@ -214,7 +257,7 @@ pub fn Model.ask(edit self, prices: Prices, request: Request, saved: Int) -> Tex
     + "\"lines\":[{lines.map(each => line_json(each, priced)).join(",")}],"
     + "\"charge\":{money(charge)},\"brought_forward\":{money(brought)},"
     + "\"due\":{money(due)},\"carried_forward\":{money(charge + brought - due)},"
-    + "\"allowance_left\":{max(prices.granted(family) - (@used.get((family, month)) else 0), 0)},"
+    + "\"allowance_left\":{@left(prices, family, month)},"
     + "\"waiting\":{saved - answered},\"next_number\":{answered + 1}}"
   if request.ask is :invoice {
     @uninvoiced.retain(each => not covered.has(each))
@@ -358,6 +401,8 @@ test "a week-long call over a change of the clocks gets the model's answer" {
     withdrawn: none,
     smith_minutes: 255,
     jones_minutes: 0,
+    smith_rollover: none,
+    jones_rollover: none,
   }
 
   call = Call { callee: :matches_two, edge: :clocks_change, lead: 200, length: :seconds(0) }
