@@ -17,7 +17,7 @@ fn with_server(scenario: fn()) {
 }
 
 // Sends text on the named connection, and returns the lines that arrive within a second.
-fn send(connection: Str, text: Str) -> List<Text> {
+pub fn send(connection: Str, text: Str) -> List<Text> {
   write_bytes_until(connection, text, 1s, _ => false)
     .bytes()
     .utf8_lossy()
@@ -25,7 +25,7 @@ fn send(connection: Str, text: Str) -> List<Text> {
     .map(line => line + "")
 }
 
-fn ask(kind: Str, family: Str, month: Str) -> Text {
+pub fn ask(kind: Str, family: Str, month: Str) -> Text {
   json.object().put("ask", kind).put("family", family).put("month", month).finish() + "\n"
 }
 
@@ -35,7 +35,7 @@ fn fields(line: Str, names: Str) -> Text {
   names.words().filter_map(name => reply.root().get(name)?.json().replace("\"", "")).join(" ")
 }
 
-fn pick(lines: [Text], names: Str) -> List<Text> { lines.map(line => fields(line, names)) }
+pub fn pick(lines: [Text], names: Str) -> List<Text> { lines.map(line => fields(line, names)) }
 
 const line_a = "447700900001"
 const line_b = "447700900002"
