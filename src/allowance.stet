@@ -17,12 +17,9 @@ fn Allowance.total(self) -> Size { @rolled_over + @own }
 // A family that has left the plan has none.
 fn State.allowance(self, plan: Plan, name: FamilyName, month: time.YearMonth) -> Allowance {
   family = plan.families.get(name) else return Allowance { rolled_over: 0, own: 0 }
-  Allowance {
-    rolled_over: family.month_that_rolls_into(month)
-        .map(previous => @usage_of(name, previous).unused(family))
-      else 0,
-    own: @usage_of(name, month).unused(family),
-  }
+  own = @usage_of(name, month).unused(family)
+  previous = family.month_that_rolls_into(month) else return Allowance { rolled_over: 0, own }
+  Allowance { rolled_over: @usage_of(name, previous).unused(family), own }
 }
 
 fn State.usage_of(self, name: FamilyName, month: time.YearMonth) -> Usage {
