@@ -17,6 +17,7 @@ RECORDS = int(os.environ.get("RECORDS", 30))
 CLIENTS = int(os.environ.get("CLIENTS", 50))
 ALLOWANCE = 30 * 60
 WEEK = 7 * 24 * 60 * 60
+ROLLING = range(FAMILIES + 1, 2 * FAMILIES + 1)  # As many families again, whose minutes roll over.
 
 # Family 0 is for the largest inputs. Every rate is a whole unit a second, to keep the sums plain.
 PLAN = {
@@ -25,13 +26,15 @@ PLAN = {
     "destinations": [{"prefix": "44", "name": "UK", "peak_rate": 120, "off_peak_rate": 60,
                       "increments": {"first": 1, "next": 1}, "is_included": True}],
     "families": [{"name": f"f{family}", "included_minutes": ALLOWANCE // 60, "lines": [str(family)]}
-                 for family in range(FAMILIES + 1)],
+                 for family in range(FAMILIES + 1)]
+                + [{"name": f"f{family}", "included_minutes": ALLOWANCE // 60, "lines": [str(family)],
+                    "rollover_from": "2027-01"} for family in ROLLING],
 }
 
 
-def record(family, number, seconds):
+def record(family, number, seconds, month=1):
     return {"family": f"f{family}", "number": number, "line": str(family), "dialed": "4420",
-            "start": "2027-01-09T20:00:00Z", "seconds": seconds}
+            "start": f"2027-{month:02}-09T20:00:00Z", "seconds": seconds}
 
 
 def start_server():
@@ -77,6 +80,22 @@ def check_in_sequence(records, answers):
         assert answers[each["family"], each["number"]]["charge"] == each["seconds"] - included
 
 
+def check_rollover(rng):
+    """Each family's calls are in four months, in no order, and need about all of their minutes."""
+    records = [record(family, number, rng.randrange(8 * ALLOWANCE // RECORDS), rng.randint(1, 4))
+               for family in ROLLING for number in range(1, RECORDS + 1)]
+    answers, left = exchange_shuffled(records, rng), {}
+    for each in records:
+        months = left.setdefault(each["family"], [0] + [ALLOWANCE] * 4)
+        month, unpaid = int(each["start"][5:7]), each["seconds"]
+        for payer in (month - 1, month):
+            paid = min(months[payer], unpaid)
+            months[payer] -= paid
+            unpaid -= paid
+        answer = answers[each["family"], each["number"]]
+        assert (answer["charge"], answer["allowance_left"]) == (unpaid, months[month - 1] + months[month])
+
+
 def check_largest():
     """One record lets a full quota of the longest calls go."""
     began = time.time()
@@ -115,6 +134,7 @@ def main():
     try:
         answers = exchange_shuffled(records, rng)
         check_in_sequence(records, answers)
+        check_rollover(rng)
         check_largest()
 
         server.kill()
