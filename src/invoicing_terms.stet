@@ -86,7 +86,6 @@ spec fn State.is_invoice_for(
   invoice: Invoice,
 ) -> Bool {
   priced = ranges.numbers(invoice.priced)
-  granted = 60 * (plan.families.get(name)?.included_minutes else 0)
   invoice.family == name
     and invoice.month == month
     and ranges.is_tidy(invoice.priced, invoice.next_number)
@@ -103,7 +102,7 @@ spec fn State.is_invoice_for(
     and invoice.due + invoice.carried_forward == invoice.charge + invoice.brought_forward
     and invoice.due.units % 100 == 0
     and 0 <= invoice.carried_forward.units < 100
-    and invoice.allowance_left == max(granted - @used(name, month), 0)
+    and invoice.allowance_left == @left_for(plan, name, month)
     and invoice.waiting == @waiting.count_in(:under(name))
     and invoice.next_number == @next_number(name)
 }

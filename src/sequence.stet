@@ -2,21 +2,22 @@
 part of state
 
 // Whether this is the plan's answer to its record, once the family has used `used` of the month's
-// included seconds.
-spec fn Answer.is_priced_by(self, plan: Plan, used: Int) -> Bool {
+// included seconds, and `used_earlier` of the month before's. Those that roll over go first.
+spec fn Answer.is_priced_by(self, plan: Plan, used: Int, used_earlier: Int) -> Bool {
   opaque
 
-  family = plan.families.get(@record.family) else return false
-  if used < 0 { return false }
-  left = max(family.included_minutes * 60 - used, 0)
+  if not plan.families.has(@record.family) or used < 0 or used_earlier < 0 { return false }
+  rolled_over = rolled_into(plan, @record.family, @month, used_earlier)
+  left = rolled_over + unused(plan, @record.family, used)
   @month == plan.schedule.zone.to_local(@record.start.moment()).date.year_month()
+    and @rolled_over_seconds == min(@bill?.included_seconds else 0, rolled_over)
     and match tariff.find_destination(plan.tariff, @record.dialed) {
       some(destination) => @bill == pricing.price(plan.schedule, destination, @record, left)
       none => @bill is none
     }
 }
 
-// The included seconds on a family's bills for a month, from the records numbered below `number`.
+// How many of a month's included seconds are on the bills of the records numbered below `number`.
 spec fn State.used_before(
   self,
   name: FamilyName,
@@ -32,7 +33,7 @@ spec fn State.used_before(
 
 spec fn State.used_by(self, id: RecordId, month: time.YearMonth) -> Int {
   answer = @answers.row(id) else return 0
-  if answer.month == month and answer.bill is some(bill) { bill.included_seconds } else { 0 }
+  answer.drawn_from(month)
 }
 
 // Whether the minutes that each family has used are the ones on its bills.
@@ -47,7 +48,11 @@ spec fn State.usage_adds_up(self) -> Bool {
 spec fn State.is_priced_since(self, earlier: State, plan: Plan) -> Bool {
   every id: RecordId {
     if earlier.answers.row(id) is none and @answers.row(id) is some(answer) {
-      answer.is_priced_by(plan, @used_before(id.0, answer.month, id.1))
+      answer.is_priced_by(
+        plan,
+        @used_before(id.0, answer.month, id.1),
+        @used_before(id.0, month_before(answer.month), id.1),
+      )
     }
   }
 }

@@ -1,5 +1,5 @@
 // The saved records, and the rules that every change to them has to follow.
-part allowance, invoicing, invoicing_terms, sequence, state_terms
+part allowance, allowance_terms, invoicing, invoicing_terms, sequence, state_terms
 
 import time
 import server/saved_state
@@ -324,18 +324,25 @@ fn State.price(edit self, plan: Plan, record: Record) {
   proved require record.number == @next_number(record.family)
   proved require plan.families.has(record.family)
 
+  spec name = record.family
   claim @answers.row(record.id()) is some(saved)
-    and saved.is_priced_by(plan, (old self).used(record.family, saved.month))
+    and saved.is_priced_by(
+      plan,
+      (old self).used(name, saved.month),
+      (old self).used(name, month_before(saved.month)),
+    )
 
   // The call uses what it can of the minutes that the family's earlier records left, and no more.
-  claim @answers.row(record.id()) is some(saved) and saved.record == record and {
-    spec used_before = (old self).used(record.family, saved.month)
-    spec used_after = @used(record.family, saved.month)
-    spec granted = 60 * (plan.families.get(record.family)?.included_minutes else 0)
-    used_after == used_before + saved.included_seconds()
-      and used_after <= max(granted, used_before)
-      and (saved.bill is none or saved.bill?.allowance_left == max(granted - used_after, 0))
-  }
+  claim @answers.row(record.id()) is some(saved)
+    and saved.record == record
+    and every month: time.YearMonth {
+      @used(name, month) == (old self).used(name, month) + saved.drawn_from(month)
+        and @used(name, month) <= max(granted(plan, name), (old self).used(name, month))
+    }
+
+  // Its bill shows the seconds that another call in its month could use.
+  claim @answers.row(record.id()) is some(saved)
+    and (saved.bill is none or saved.bill?.allowance_left == @left_for(plan, name, saved.month))
 
   month = plan.schedule.month_at(record.start.moment())
   allowance = @allowance(plan, record.family, month)

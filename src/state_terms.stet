@@ -9,15 +9,21 @@ spec fn Submission.is_record_of(self, name: FamilyName) -> Bool {
   self is :record(record) and record.family == name
 }
 
+// How many of a month's included seconds have paid for calls, in that month or the next.
 spec fn State.used(self, name: FamilyName, month: time.YearMonth) -> Int {
-  @usage.row((name, month))?.seconds else 0
+  if @usage.row((name, month)) is some(usage) {
+    usage.seconds + usage.rolled_over_seconds
+  } else {
+    0
+  }
 }
 
 // Whether no family has got its minutes back since `earlier`, or gone past those that `plan` gives.
 spec fn State.keeps_to_minutes(self, earlier: State, plan: Plan) -> Bool {
   every name: FamilyName, month: time.YearMonth {
-    granted = 60 * (plan.families.get(name)?.included_minutes else 0)
-    earlier.used(name, month) <= @used(name, month) <= max(granted, earlier.used(name, month))
+    earlier.used(name, month)
+      <= @used(name, month)
+      <= max(granted(plan, name), earlier.used(name, month))
   }
 }
 
