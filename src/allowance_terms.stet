@@ -37,3 +37,75 @@ spec fn Answer.drawn_from(self, month: time.YearMonth) -> Int {
   own = if month == @month { (@bill?.included_seconds else 0) - @rolled_over_seconds } else { 0 }
   own + if month == month_before(@month) { @rolled_over_seconds } else { 0 }
 }
+
+// The included seconds, of both kinds, on the bills for a month's calls that are numbered below
+// `number`. That's what a family can see, and doesn't depend on where we say they came from.
+spec fn State.included_before(
+  self,
+  name: FamilyName,
+  month: time.YearMonth,
+  number: RecordNumber,
+) -> Int {
+  decreases number
+  claim result >= 0
+
+  if number == 1 { return 0 }
+  answer = @answers.row((name, number - 1))
+  @included_before(name, month, number - 1)
+    + if answer?.month == month { answer?.bill?.included_seconds else 0 } else { 0 }
+}
+
+spec fn State.has_rolled_over(self, name: FamilyName) -> Bool {
+  any number: RecordNumber {
+    (@answers.row((name, number))?.rolled_over_seconds else 0) > 0
+  }
+}
+
+// A family that has never had `rollover_from` has just each month's own minutes, less those on that
+// month's bills. So its answers and invoices are what they'd be if there were no such setting.
+pub proof fn nothing_rolls_over_unasked(
+  earlier: State,
+  later: State,
+  plan: Plan,
+  name: FamilyName,
+) {
+  require later.is_valid()
+    and later.keeps_answers_of(earlier)
+    and later.is_priced_since(earlier, plan)
+  require not earlier.has_rolled_over(name) and plan.families.get(name)?.rollover_from is none
+
+  claim not later.has_rolled_over(name)
+  claim every number: RecordNumber {
+    if earlier.answers.row((name, number)) is none
+        and later.answers.row((name, number)) is some(answer)
+        and tariff.find_destination(plan.tariff, answer.record.dialed) is some(destination) {
+      left = max(granted(plan, name) - later.included_before(name, answer.month, number), 0)
+      answer.bill == pricing.price(plan.schedule, destination, answer.record, left)
+    }
+  }
+
+  claim every month: time.YearMonth {
+    later.left_for(plan, name, month)
+      == max(granted(plan, name) - later.included_before(name, month, later.next_number(name)), 0)
+  }
+
+  prove not later.has_rolled_over(name)
+  prove every month: time.YearMonth, number: RecordNumber {
+    later.used_before(name, month, number) == later.included_before(name, month, number)
+  } by {
+    only_own_are_used(later, name, month, number)
+  }
+}
+
+proof fn only_own_are_used(
+  state: State,
+  name: FamilyName,
+  month: time.YearMonth,
+  number: RecordNumber,
+) {
+  require not state.has_rolled_over(name)
+  decreases number
+  claim state.used_before(name, month, number) == state.included_before(name, month, number)
+
+  if number > 1 { only_own_are_used(state, name, month, number - 1) }
+}
