@@ -109,3 +109,80 @@ proof fn only_own_are_used(
 
   if number > 1 { only_own_are_used(state, name, month, number - 1) }
 }
+
+// The included seconds on a family's bills, for the `months` months that end with `last`.
+spec fn State.included_in_run(self, name: FamilyName, last: time.YearMonth, months: Int) -> Int {
+  decreases months
+
+  if months <= 0 { return 0 }
+  @included_before(name, last, @next_number(name))
+    + @included_in_run(name, month_before(last), months - 1)
+}
+
+// Minutes don't pile up. Under one plan, the calls in any run of months get no more than those
+// months' minutes and one more month's, however many earlier ones went unused.
+pub proof fn minutes_roll_over_once(
+  state: State,
+  plan: Plan,
+  name: FamilyName,
+  last: time.YearMonth,
+  months: Size,
+) {
+  require state.is_valid() and state.keeps_to_minutes(State.new(), plan)
+  claim state.included_in_run(name, last, months) <= (months + 1) * granted(plan, name)
+
+  run_is_bounded(state, plan, name, last, months)
+  bills_draw_on_two_months(state, name, last, state.next_number(name))
+}
+
+// How many of `included_before`'s seconds were that month's own.
+spec fn State.own_before(
+  self,
+  name: FamilyName,
+  month: time.YearMonth,
+  number: RecordNumber,
+) -> Int {
+  decreases number
+  claim result >= 0
+
+  if number == 1 { return 0 }
+  @own_before(name, month, number - 1)
+    + if @answers.row((name, number - 1)) is some(answer) and answer.month == month {
+      answer.own_seconds()
+    } else {
+      0
+    }
+}
+
+proof fn run_is_bounded(
+  state: State,
+  plan: Plan,
+  name: FamilyName,
+  last: time.YearMonth,
+  months: Size,
+) {
+  require state.is_valid() and state.keeps_to_minutes(State.new(), plan)
+  decreases months
+  claim state.included_in_run(name, last, months)
+    <= months * granted(plan, name) + state.own_before(name, last, state.next_number(name))
+
+  if months == 0 { return }
+  run_is_bounded(state, plan, name, month_before(last), months - 1)
+  bills_draw_on_two_months(state, name, last, state.next_number(name))
+}
+
+// What a month's bills didn't get from its own minutes, the month before had to spare.
+proof fn bills_draw_on_two_months(
+  state: State,
+  name: FamilyName,
+  month: time.YearMonth,
+  number: RecordNumber,
+) {
+  decreases number
+  claim state.own_before(name, month, number) <= state.used_before(name, month, number)
+  claim state.included_before(name, month, number) - state.own_before(name, month, number)
+    <= state.used_before(name, month_before(month), number)
+      - state.own_before(name, month_before(month), number)
+
+  if number > 1 { bills_draw_on_two_months(state, name, month, number - 1) }
+}
