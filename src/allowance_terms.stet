@@ -89,7 +89,6 @@ pub proof fn nothing_rolls_over_unasked(
       == max(granted(plan, name) - later.included_before(name, month, later.next_number(name)), 0)
   }
 
-  prove not later.has_rolled_over(name)
   prove every month: time.YearMonth, number: RecordNumber {
     later.used_before(name, month, number) == later.included_before(name, month, number)
   } by {

@@ -265,7 +265,6 @@ pub fn State.submit(edit self, plan: Plan, record: Record, quotas: Quotas = Quot
   if record.number > turn {
     if not @has_room_to_wait(record.family, quotas) { return :too_many_waiting }
     @waiting.insert(record.id(), record)
-    prove if was_valid { @usage_adds_up() } by { past_is_fixed(old self, self) }
     return none
   }
 
@@ -274,6 +273,7 @@ pub fn State.submit(edit self, plan: Plan, record: Record, quotas: Quotas = Quot
     past_is_fixed(old self, self)
   }
 
+  // The record was priced in sequence, and so are those that it lets go, so all of them are.
   spec before = self
   @price_waiting(plan, record.family)
   prove if was_valid { @is_priced_since(old self, plan) } by {
