@@ -106,19 +106,25 @@ def check_largest():
 
 
 def check_longest_texts():
-    """The same, with every text on a bill as long as the server lets it be."""
+    """The same, with every text on a bill as long as the server lets it be.
+
+    The calls are half a year apart and each uses two months' minutes, which saves the most rows.
+    """
     family, digits = "f" * 64, "4" * 32
     for name_size in (1 << power for power in range(14, 0, -1)):
         destination = {**PLAN["destinations"][0], "prefix": digits, "name": "x" * name_size}
         with open("plan.json", "w") as file:
             json.dump({**PLAN, "destinations": [destination],
-                       "families": [{"name": family, "included_minutes": 0, "lines": [digits]}]}, file)
+                       "families": [{"name": family, "included_minutes": 1, "lines": [digits],
+                                     "rollover_from": "1970-01"}]}, file)
         if server := start_server():
             break
 
     try:
-        exchange([{**record(0, number, WEEK), "family": family, "line": digits, "dialed": digits}
-                  for number in range(10_001, 0, -1)])
+        answers = exchange([{**record(0, number, WEEK), "family": family, "line": digits, "dialed": digits,
+                             "start": f"{2000 + number // 2}-{1 + number % 2 * 6:02}-09T20:00:00Z"}
+                            for number in range(10_001, 0, -1)])
+        assert all(each["included_seconds"] == 120 for each in answers.values())
     finally:
         server.kill()
 
