@@ -35,6 +35,21 @@ the peak hours, the destinations and the families. Rates are for a minute, with 
 Increments are in seconds, so with `first` 30 and `next` 6, a call of 31 seconds is billed as 36.
 Only a destination that `is_included` uses included minutes.
 
+A family may have `rollover_from`, the first month whose unused minutes roll over:
+
+    {"name":"smith","included_minutes":2,"rollover_from":"2027-01","lines":["447700900001","447700900002"]}
+
+What that month or a later one leaves unused can pay for calls in the next month, and then lapses.
+A call uses those seconds first, and then its own month's. A month with no calls rolls over whole,
+and nothing waits for an invoice or for today's date. In replies, `included_seconds` and
+`allowance_left` count both kinds. A second is used only once, so a late record gets just what the
+next month's calls have left of its month's minutes.
+
+The setting has to be a real `YYYY-MM`, or the server doesn't start. It may be added, changed or
+removed at a restart, which changes no answer or invoice that's been saved. Data from before there
+was rollover opens as it is, and its minutes count as their own month's. Once a call has used
+rolled-over seconds, an older build refuses the data.
+
 ## The protocol
 Each line is one JSON object. A client sends records with the six fields above. `number` counts each
 family's records from 1, `start` is an RFC 3339 time, and `seconds` is at most a week.
@@ -45,7 +60,7 @@ record again is always safe, and is the way to fetch an answer that was missed.
 
 | `status` | Final | Meaning |
 |-|-|-|
-| `priced` | yes | The bill, with an item for each stretch of the call in one band. `offset` is where that begins in the call, and `allowance_left` is in seconds. |
+| `priced` | yes | The bill, with an item for each stretch of the call in one band. `offset` is where that begins in the call, and `allowance_left` is the seconds that another call in that month could use. |
 | `unrated` | yes | No prefix matches. The record has taken its turn. |
 | `refused` | yes | It wasn't saved. `reason` is `conflict` (a different record has that number), `unknown_family`, `unknown_line` or `too_many_waiting`. |
 | `malformed` | yes | The connection's line number `input_line` isn't a valid record or request, and `error` says why. |
@@ -77,7 +92,7 @@ disk before it's sent, and asking again gets the same reply. After the two recor
 | `charge` | The total. |
 | `brought_forward` | What the family's most recently issued invoice carried forward, or 0. |
 | `due`, `carried_forward` | Those two added and rounded down to 0.01, and the remainder. |
-| `allowance_left` | The seconds left of that month's included minutes, under the loaded plan. |
+| `allowance_left` | The seconds that another call in that month could use, under the loaded plan. |
 | `waiting`, `next_number` | How many of the family's records are waiting, and whose turn is next. |
 
 `"ask":"draft"` saves nothing, and shows what `invoice` would give now, with the status `draft`. For
@@ -106,17 +121,26 @@ Data from before there were invoices opens as it is. Once one is issued, an olde
 
 **Each batch of records that a connection saves**
 - Each new answer has the bill for its record's destination, from the minutes that the family's
-  lower-numbered records left in the local month in which the call began. It's unrated only if no
-  prefix matches. So under one plan, a family's answers depend only on which of its records were
-  accepted, and not on their order, their repeats or other families' records.
-- The minutes that a family has used are the ones on its bills, and no batch takes them past the
-  plan's.
+  lower-numbered records left in the local month in which the call began, and in the month before if
+  that one rolls over. It's unrated only if no prefix matches. So under one plan, a family's answers
+  depend only on which of its records were accepted, and not on their order, their repeats or other
+  families' records.
+- The minutes that a family has used are the ones on its bills, and no batch takes a month's past
+  the plan's, whichever month's calls used them.
 - A record that's accepted is saved, and is never lost or replaced. It has its answer as soon as
   its family's earlier records are all there, and until then it waits. None waits beyond a quota.
 - A record is refused only for a reason that's true, and never if the same one was saved before.
   One that's sent again, or refused, changes nothing. For `too_many_waiting`, it's proved that a
   quota was full, but not how large the quotas are.
 - No answer ever changes, and a family with no record in the batch isn't touched.
+
+**Rollover**
+- A call is paid for only by its own month's minutes and those of the month before, which go first.
+  A bill's `allowance_left` is what's then left of both.
+- Minutes don't pile up. Under one plan, the calls in any run of months get no more than those
+  months' minutes and one more month's.
+- A family that has never had `rollover_from` has just each month's own minutes, less those on that
+  month's bills, in its answers and its invoices.
 
 **Invoices**
 - An invoice or a draft covers just the family's answered records that are on no invoice, and whose
@@ -151,7 +175,8 @@ they're stated above, but not in the form that's checked.
 
 ### What's only tested
 - Reading JSON (the plan's, a record's or a request's) and writing replies. That a good plan loads,
-  and that one which lists a prefix, a family or a line twice doesn't.
+  and that one which lists a prefix, a family or a line twice doesn't, nor one with a bad
+  `rollover_from`.
 - That a connection submits the records that it read, counts an answer as owed for each one that's
   accepted, wakes when one is ready, and sends what it takes. That a shutdown prints its list.
 - That requests take effect in their place among the records, and get their replies in order.
@@ -162,13 +187,15 @@ they're stated above, but not in the form that's checked.
 - The limits on a line, the time limits for a line and a silent client, and the quota of 10,000.
 
 A plain model, which prices one second at a time, is compared with every field of the answers and
-invoices, on generated plans in four time zones. It's also compared with all that three clients and
-the operator hear, through repeats, conflicts, hang-ups, power failures and changes of plan.
+invoices, on generated plans in four time zones, with and without rollover. It's also compared with
+all that three clients and the operator hear, through repeats, conflicts, hang-ups, power failures
+and changes of plan.
 
 Nothing tests the quota of a million at its real size, the 32 MB that a client may send ahead,
 dropping a client that reads nothing for a minute, or `closing` because the server is `busy`. Opening
-data from a build without invoices was tried only by hand.
+data from a build without invoices, or without rollover, was tried only by hand.
 
 On four cores that it shared with its clients, the server priced 300,000 shuffled records from 50
 connections in 22 seconds (test/load.py). It issued 100,000 invoices of one call each in 3 seconds
-(test/invoices.py).
+(test/invoices.py). Timed by hand against the build before rollover, one client's records took up
+to a tenth longer, or a fifth for families whose minutes roll over.
