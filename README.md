@@ -106,6 +106,9 @@ yet to be invoiced for, and not with what's been invoiced.
 Data from before there were invoices opens as it is. Once one is issued, an older build refuses it.
 
 ## What's proved
+Each new answer or invoice goes by the plan that's loaded at the time, even for past months. So
+changing a family's minutes also changes what last month has left to roll over.
+
 **The plan**
 - A plan that loads has just the time zone, peak hours, destinations and families that were read
   from its file. A number's destination is the one there with the longest prefix that matches.
@@ -116,17 +119,17 @@ Data from before there were invoices opens as it is. Once one is issued, an olde
   that second, also when the clocks change. A call is split only where the band changes.
 - The items add up to the bill's totals. Each one's paid seconds cost its band's rate, rounded down
   to 0.0001.
-- Included minutes pay for all of a call that they can, from its start. A call that they cover is
-  free.
+- If the destination `is_included`, the minutes pay for as much of the call as they can, from its
+  start, and a call that they cover is free. Any other call uses none.
 
 **Each batch of records that a connection saves**
-- Each new answer has the bill for its record's destination, from the minutes that the family's
-  lower-numbered records left in the local month in which the call began, and in the month before if
-  that one rolls over. It's unrated only if no prefix matches. So under one plan, a family's answers
-  depend only on which of its records were accepted, and not on their order, their repeats or other
-  families' records.
-- The minutes that a family has used are the ones on its bills, and no batch takes a month's past
-  the plan's, whichever month's calls used them.
+- A call is priced for its destination, with the minutes that its family's lower-numbered records
+  left. Its month is the one in which it began, by the plan's clock. It's unrated only if no prefix
+  matches.
+- Under one plan, a family's answers depend only on which of its records were accepted. Their order,
+  their repeats and other families' records make no difference.
+- The minutes that a family has used are the ones on its bills. No call takes more of a month's
+  minutes than are left.
 - A record that's accepted is saved, and is never lost or replaced. It has its answer as soon as
   its family's earlier records are all there, and until then it waits. None waits beyond a quota.
 - A record is refused only for a reason that's true, and never if the same one was saved before.
@@ -135,8 +138,8 @@ Data from before there were invoices opens as it is. Once one is issued, an olde
 - No answer ever changes, and a family with no record in the batch isn't touched.
 
 **Rollover**
-- A call is paid for only by its own month's minutes and those of the month before, which go first.
-  A bill's `allowance_left` is what's then left of both.
+- A call first uses what the month before left, if that month rolls over, and then its own month's
+  minutes. It uses no other month's. A bill's `allowance_left` is what's then left of both.
 - Minutes don't pile up. Under one plan, the calls in any run of months get no more than those
   months' minutes and one more month's.
 - A family that has never had `rollover_from` has just each month's own minutes, less those on that
@@ -154,18 +157,16 @@ Data from before there were invoices opens as it is. Once one is issued, an olde
 - A request is refused just when its family isn't in the plan, and has no record or invoice.
 
 **Who is told what**
-- Each time that a connection looks, it takes every answer that it's owed and that's ready, each as
-  often as it's owed, and each family's in order. It keeps the rest, and its list for `still_waiting`
-  has each of those once. Its test for whether to look never says no while one is ready. This trusts
-  the store's history, as `State.moves` and `State.moved_since` pass it on: if a family's turn has
-  moved since the last look, the count has changed, and any list of those that moved has that family.
+- When a connection collects answers to send, it gets every one that's ready, once for each time
+  that it's owed, and each family's in order. The rest stay owed, and each is on its `still_waiting`
+  list once. Its check for ready answers never misses one. Sending them is only tested.
 - The list that a shutdown takes from the store has every waiting record once, and no other.
 
 ### Where the proofs stop
-They cover the calls that return, and don't rule out a panic, which saves nothing of its change.
-They take the store's tables and the time zones' rules on trust. Those about batches and invoices
-start from a valid state. A new store is proved to be valid, and every change to leave it so, but
-that isn't checked of the files at startup.
+They don't rule out a panic, which saves nothing of its change, and they say nothing about speed.
+They trust the time zones' rules, the store's tables, and the store's report of which families have
+new answers. Those about batches and invoices assume that the saved data is consistent. That's
+proved of a new store and after every change, but it isn't checked of the files at startup.
 
 Six rules are also checked on every change, and nothing is saved if one is broken: an answer never
 changes, it's made only in its turn, a waiting record stays until it's answered, an invoice never
@@ -178,8 +179,11 @@ they're stated above, but not in the form that's checked.
   and that one which lists a prefix, a family or a line twice doesn't, nor one with a bad
   `rollover_from`.
 - That a connection submits the records that it read, counts an answer as owed for each one that's
-  accepted, wakes when one is ready, and sends what it takes. That a shutdown prints its list.
-- That requests take effect in their place among the records, and get their replies in order.
+  accepted, wakes when one is ready, and sends what it collects. Under heavy load, a client that's
+  slow to read can be cut off first ([REVIEWS.md](REVIEWS.md)).
+- That a shutdown prints its list.
+- That requests take effect in their place among the records, and that each gets, in order, the
+  invoice, draft or refusal that was worked out for it.
 - That other clients are priced during a run of 100,000 requests, and that history doesn't slow one.
 - That a shutdown takes what was sent before it, and accounts for it to clients that go on sending.
 - That 100,000 waiting records don't slow the others down, and that the largest bills can be saved.
