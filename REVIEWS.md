@@ -68,3 +68,75 @@ smith's `rollover_from` at 2027-01.
   invoice of two million records (3.4 s), and one for over 922 trillion. All went as NOTES.md says.
 
 `closing` with `busy`, and data from older builds, weren't tried.
+
+## 2027-01-09, second review, of c177eb9
+This one looked where the first didn't. It found one more bug, which takes millions of repeats, and
+no wrong charge, wrong invoice or lost record. The first review's two bugs weren't tried again.
+
+### Bug
+**A client that keeps resending its waiting records is reset, and gets neither its `still_waiting`
+list nor its answers.**
+- Input: With the example plan, one client sends smith's records 2 to 10,001, each 60 seconds from
+  447700900001 to 447700900123 at 2027-01-08T12:00:00Z. It sends them again and again on that
+  connection, and reads every `waiting` reply as it comes. Then one of the things in the table
+  happens. A client that retried once a minute would reach 700 times in 12 hours.
+- Right answer: At SIGTERM, or when the client closes its sending side, it gets 10,000
+  `still_waiting` lines. When the gap is filled, it gets its answers. README.md says that sending a
+  record again "is always safe" and that a waiting record's "answer will follow", and NOTES.md has
+  no limit on repeats.
+- What it did: It reset the connection, with none of those lines and no `closing`. The log said
+  "task stopped: Memory (its limit is 524288 KB…". The operator's list at SIGTERM was complete, and
+  after the gap was filled, a new connection fetched every answer.
+
+| Records waiting | Then | Fine when sent | Reset when sent |
+|-|-|-|-|
+| Smith's 10,000 | SIGTERM | 500 times | 700, 900, 1,000 or 1,500 times |
+| Smith's 10,000 | The client closes its sending side | not tried | 700 or 1,000 times |
+| Smith's 10,000 | Another client sends record 1 | 700 times | 1,000 or 1,500 times |
+| 10,000 in each of 100 families, with names of 36 or 64 characters | SIGTERM | 4 times | 5 times |
+
+With `STET_MEMORY=128M`, a client that sent a million waiting records just once, and closed its
+sending side, was also reset with no list. With 256M it got the list.
+
+### For the owner to decide
+The notes allow each of these, but each could hurt a user. All were tried, with the example plan.
+1. **A call with a mistyped year drops out of the invoices, and nothing shows it.** Smith's record
+   1, of 600 seconds, starts in 2072 in place of 2027. It's priced at 0.8000, using that month's
+   minutes, and the corrected record is a `conflict`. The invoices for January and February 2027
+   leave it out and have `waiting` 0. No field counts the records that are held for a later month.
+2. **A call that waits through a change of prices pays the new ones.** Record 2, of 600 peak seconds
+   to 12125550100, waits while that rate is 0.4000. After a restart with 0.8000 its gap is filled,
+   and it costs 8.0000. It would have cost 4.0000 if record 1 had come on time.
+3. **A family is known only by its name.** Renamed from `smith` to `smyth`, with the same lines, it
+   starts again from record 1, with new minutes. Its record 2 then waits, and sending record 1 under
+   the new name puts that call on both names' invoices. The other way round, a new customer who's
+   given the name `smith`, with other lines, is invoiced for the old one's uninvoiced calls.
+4. **A hundred families with gaps can use up everyone's room to wait.** Once they have 10,000
+   waiting each, smith's record 2 is refused if it comes just before record 1. That leaves a gap, so
+   record 3 is refused too, and so on until record 2 is sent again.
+5. **A mistyped `--data` starts an empty store,** with only a warning in the log. Smith's invoice
+   for a month with calls then came to 0.0000, and its next record waited for record 1.
+   `DATA_THERE=1` makes the server refuse to start, but README.md doesn't mention it.
+
+### What else was tried
+- Data from three older builds (0d62b05, 84b6d27 and bcfdec6), stopped or killed, with up to 200,000
+  records, and then opened with rollover on. Every answer and invoice matched those from data that
+  this build had written. Going back, the older builds opened or refused the data as README.md
+  says, and nothing was lost.
+- `closing` with `busy`, under a limit of 256 files. The other clients were all served.
+- The time limits, on a real clock: 30 seconds for a line, and ten silent minutes with and without
+  an answer owed. Clients that read 10, 50 or 200 lines a second for about five minutes got all of
+  their 50,000 answers. One that read 2 a second was dropped as if it had read nothing.
+- Lines of 4,096 and 4,097 bytes, split or with CRLF. A blank, long or unfinished line after 10,000
+  records, read late. Deep nesting, repeated fields, bad UTF-8, and odd rates, hours and zone names.
+- Every week from 2024 to 2028, as one call, in 598 zones, against the system's zone data (2025b).
+  Bands and months matched in 583. The rest are in Morocco, Western Sahara, Canada and Cuba from
+  late 2026, and Moldova from 2024. The program's data is newer, and there was none to check it by.
+- Plans of a million families or 500,000 prefixes, and a client that's owed answers in a million
+  families. Eight million records in 200,000 families, then a kill, and 400,000 invoices, all right.
+- 5,000 connections sending at once, a shutdown with 6,000 busy, and 12 clients that each sent 28 MB
+  before reading. A server that was paused for 70 seconds under load answered every record.
+- A limit on file size (`store_down`, and all was priced after a restart), one data folder inside
+  another, `--data .`, and Ctrl-C twice. SIGHUP ends the server at once, with no list.
+
+A disk that's really full or slow, backups, and a run of many hours weren't tried.
