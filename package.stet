@@ -6,3 +6,7 @@ limits src/main.stet
   may read $BACKUP_SENT, $--plan
   may edit $--data, data
   nobody may use saved_state.Tx.skip_proof
+
+  // The store gives up on a version that has been replaced, so no code may keep one while it waits
+  // for a client. This module lends one only to code that has no way to do that.
+  only src/latest may use saved_state.Database.state, store.read_state
