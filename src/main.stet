@@ -9,6 +9,7 @@ import tasks
 import server/listener
 import server/saved_state
 import server/saved_state_disk
+import ./latest
 import ./plan { Plan, load }
 import ./protocol
 import ./shutdown
@@ -38,10 +39,9 @@ fn serve(address: net.Address, plan: Plan) {
 // Every connection has ended by now, so the list takes in all that any client was told. It waits
 // for a slow reader, where Console.print would drop lines.
 fn list_waiting() {
-  saved = database.state()
-  waiting = saved.waiting_ids()
+  waiting = latest.peek(state => protocol.still_waiting(state, state.waiting_ids()))
   io.write_stdout("stopped with {waiting.size.with_noun("record", "records")} waiting\n")
-  for ids in waiting.chunks(1_000) { io.write_stdout(protocol.still_waiting_lines(saved, ids)) }
+  for part in waiting.chunks(1_000) { io.write_stdout(protocol.still_waiting_lines(part)) }
 }
 
 // The exit code is 2 for a bad setting, 3 if the data is in use, 4 if it's damaged, and 1 for any

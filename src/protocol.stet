@@ -90,14 +90,19 @@ pub fn waiting(id: RecordId, missing: RecordNumber) -> Reply {
 }
 
 // The last that's said of these records, when a connection or the server ends before their turn.
-pub fn still_waiting_lines(state: State, ids: [RecordId]) -> Text {
-  var lines = ""
-  for (family, number) in ids {
-    reply: Reply = :still_waiting(Waiting { family, number, missing: state.next_number(family) })
-    lines.add(reply.line())
+pub fn still_waiting(state: State, take ids: List<RecordId>) -> List<Waiting> {
+  var list = List<Waiting>()
+  list.reserve(ids.size)
+  for (family, number) in take ids {
+    missing = state.next_number(family)
+    list.push(Waiting { family, number, missing })
   }
 
-  lines
+  list
+}
+
+pub fn still_waiting_lines(list: [Waiting]) -> Text {
+  list.map(record => Reply.still_waiting(record).line()).join("")
 }
 
 pub fn refused(record: Record, reason: Refusal) -> Reply {

@@ -4,7 +4,7 @@ import net
 import tasks
 import server/listener
 import server/rules
-import server/store
+import ./latest
 import ./lookout { Lookout }
 import ./plan { Plan }
 import ./protocol { ClosingReason }
@@ -58,7 +58,7 @@ fn serve_records(edit connection: listener.Connection, plan: Plan) -> ClosingRea
     fail end
   }
 
-  send_answers(edit connection, edit lookout, database.state())
+  send_answers(edit connection, edit lookout)
   :not_json
 }
 
@@ -66,7 +66,7 @@ fn serve_records(edit connection: listener.Connection, plan: Plan) -> ClosingRea
 fn take_records(edit connection: listener.Connection, plan: Plan, edit lookout: Lookout) {
   var input_line = 0
   loop {
-    send_answers(edit connection, edit lookout, database.state())
+    send_answers(edit connection, edit lookout)
     first = read_line_or_answer(edit connection, lookout) else continue
     shutdown.check_intake()
     batch = read_batch(edit connection, first, edit input_line)
@@ -124,7 +124,7 @@ fn read_line_or_answer(edit connection: listener.Connection, lookout: Lookout) -
   // A shutdown would cancel an idle session before it could list its records. So this one isn't
   // marked idle, and looks for a shutdown itself. It has no time limit, but TCP keepalive drops a
   // dead client.
-  news = database.watch(state => lookout.should_look(state))
+  news = latest.watch(state => lookout.should_look(state))
   while not has_line(connection) and connection.buffered_size() <= max_line_size + 1 {
     shutdown.check_intake()
     event = connection.wait_for_more_input_or(news.key, shutdown.poll, () => news.is_due())
@@ -171,26 +171,35 @@ fn first_reply(sent: Submission, outcome: Outcome, edit lookout: Lookout) -> pro
     (:record(record), :refused(reason)) => protocol.refused(record, reason)
     (:record(record), :accepted) => {
       lookout.add(record.id())
-      missing = database.state().next_number(record.family)
+      missing = latest.peek(state => state.next_number(record.family))
       if missing < record.number { protocol.waiting(record.id(), missing) } else { none }
     }
     else => panic("an outcome is of its submission's kind")
   }
 }
 
-fn send_answers(edit connection: listener.Connection, edit lookout: Lookout, saved: Frozen<State>) {
-  answered = lookout.take_answered(saved)
+fn send_answers(edit connection: listener.Connection, edit lookout: Lookout) {
+  answered = latest.peek(state => lookout.take_answered(state))
+  send_answers_to(edit connection, answered)
+}
+
+// An answer never changes, so each write can read its own version of the store.
+fn send_answers_to(edit connection: listener.Connection, answered: [RecordId]) {
   for ids in answered.chunks(replies_per_write) {
-    send(edit connection, store.read_state(saved, state => answer_lines(state, ids)))
+    send(edit connection, latest.read(state => answer_lines(state, ids)))
   }
 }
 
 // Accounts for each record that the client is owed an answer to, when it can send no more.
 fn send_last_news(edit connection: listener.Connection, edit lookout: Lookout) {
-  saved = database.state()
-  send_answers(edit connection, edit lookout, saved)
-  for ids in lookout.owed.ids().chunks(replies_per_write) {
-    send(edit connection, protocol.still_waiting_lines(saved, ids))
+  (answered, waiting) = latest.peek(state => {
+    ready = lookout.take_answered(state)
+    (ready, protocol.still_waiting(state, lookout.owed.ids()))
+  })
+
+  send_answers_to(edit connection, answered)
+  for part in waiting.chunks(replies_per_write) {
+    send(edit connection, protocol.still_waiting_lines(part))
   }
 }
 
