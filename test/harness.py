@@ -14,6 +14,7 @@ from pathlib import Path
 PROJECT = Path(__file__).resolve().parent.parent
 PROGRAM = os.environ.get("PROGRAM", PROJECT / "tmp" / "main")
 LINE = "447700900001"  # The first of smith's.
+SHUTDOWN = {"status": "closing", "reason": "shutdown"}
 
 
 class Server:
@@ -57,6 +58,7 @@ class Server:
 
 class Client:
     def __init__(self, server):
+        self.server = server
         self.socket = socket.create_connection(("127.0.0.1", server.port), timeout=120)
         self.replies = self.socket.makefile("rb")
 
@@ -87,3 +89,27 @@ class Client:
         for done in range(count):
             line = self.replies.readline()
             assert line.startswith(start), f"after {done} of {count} {status}: {line}"
+
+    def expect_answers(self, ids, times):
+        """Expects each record's answer so many times over, and each family's in order."""
+        left = {}
+        for family, number in sorted(ids, reverse=True):
+            left.setdefault(family, []).append(number)
+        heard = {}  # For each family, its last line and how many more of that are to come.
+        for done in range(len(ids) * times):
+            line = self.replies.readline()
+            assert line.startswith(b'{"status":"priced"'), f"after {done} answers: {line}"
+            family = line.split(b'"', 8)[7].decode()
+            last, more = heard.get(family, (None, 0))
+            assert line == last if more else json.loads(line)["number"] == left[family].pop()
+            heard[family] = (line, (more or times) - 1)
+
+    def expect_list(self, ids):
+        """Expects these records to be listed once each, as waiting for their families' first."""
+        for family, number in sorted(ids):
+            reply = self.hear()
+            assert reply == {"status": "still_waiting", "family": family, "number": number, "missing": 1}, reply
+
+    def send_waiting(self, ids, times=1):
+        self.send(self.server.calls(ids), times)
+        self.expect("waiting", len(ids) * times)
