@@ -1,6 +1,6 @@
 // Finds a connection's answers as they become ready. One that's owed answers in many families
 // follows the turns that move, since going through them all at each record would hold everyone up.
-import ./owed { Owed, is_each_family_in_order }
+import ./owed { Debt, Owed, is_each_family_in_order, times_in }
 import ./records { FamilyName, RecordId }
 import ./state { State }
 
@@ -64,14 +64,14 @@ pub fn Lookout.should_look(self, state: State) -> Bool {
 }
 
 // Removes the records that have their answers, and returns each family's in order.
-pub fn Lookout.take_answered(edit self, state: State) -> List<RecordId> {
+pub fn Lookout.take_answered(edit self, state: State) -> List<Debt> {
   // Every answer that's ready is handed over as often as it was owed, and the rest are still owed.
   claim if (old self).can_trust(state) {
     every id: RecordId {
       if id.1 < state.next_number(id.0) {
-        result.count_of(id) == (old @owed).times(id) and @owed.times(id) == 0
+        times_in(result, id) == (old @owed).times(id) and @owed.times(id) == 0
       } else {
-        result.count_of(id) == 0 and @owed.times(id) == (old @owed).times(id)
+        times_in(result, id) == 0 and @owed.times(id) == (old @owed).times(id)
       }
     }
   }
@@ -89,7 +89,14 @@ pub fn Lookout.take_answered(edit self, state: State) -> List<RecordId> {
   @seen = proof_only(state)
   @moves_seen = moves
   @added = Set()
-  @owed.take_answered(state, families)
+
+  var answered = List<Debt>()
+  for family in families {
+    turn = state.next_number(family)
+    while @owed.take_first_below(family, turn) is some(debt) { answered.push(debt) }
+  }
+
+  answered
 }
 
 fn Lookout.families_to_check(self, state: State) -> Set<FamilyName> {

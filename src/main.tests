@@ -492,6 +492,20 @@ test "a shutdown takes a record that came before it, from a client that's owed a
   })
 }
 
+test "late in a shutdown, an answer's repeats follow the other answers and the list" {
+  with_server(() => {
+    waiting = [2, 2, 2, 3, 3, 5, 5].map(number => call("jones", number, 60))
+    expect final_replies("a", waiting.join("")).is_empty()
+    set_disk_fault(:slow(5s))
+    (replies, _) = tasks.all(() => stream("a", [call("jones", 1, 60)], 0s), () => stop_after(100ms))
+    expect replies
+      == [1, 2, 3].map(number => "priced jones {number} 0.0300")
+        + ["still_waiting jones 5 4"]
+        + [2, 2, 3].map(number => "priced jones {number} 0.0300")
+        + ["closing shutdown"]
+  })
+}
+
 // What a client is doing when the server is stopped. It sends its family's records in 40 pieces,
 // which may end partway through a line, and with `has_gap` it leaves out the first record.
 data Traffic { has_gap: Bool, piece_size: PieceSize, pause: Tenths }

@@ -26,7 +26,9 @@ pub fn close_intake_in_time() {
   Intake.close()
 }
 
-// Fails once it's too late in a shutdown to take more records.
+// Whether it's too late in a shutdown to take more records.
+pub fn is_late() -> Bool { not Intake.is_open() }
+
 pub fn check_intake() {
-  if not Intake.is_open() { fail listener.EndReason.draining }
+  if is_late() { fail listener.EndReason.draining }
 }

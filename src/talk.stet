@@ -6,6 +6,7 @@ import server/listener
 import server/rules
 import ./latest
 import ./lookout { Lookout }
+import ./owed { Debt }
 import ./plan { Plan }
 import ./protocol { ClosingReason }
 import ./records { RecordId }
@@ -28,6 +29,14 @@ pub const options: listener.Options = listener.Options {
   limits: tasks.Limits { cpu: :per_slice(10s), memory: 512 << 20 },
 }
 
+// What a connection has yet to tell its client.
+type Client {
+  lookout: Lookout = Lookout(),
+
+  // Late in a shutdown, an answer's repeats wait until every record has been accounted for once.
+  put_off: List<Debt> = [],
+}
+
 pub fn handle_connection(edit connection: listener.Connection, plan: Plan) {
   reason = serve_records(edit connection, plan) catch error.Error(failure) {
     Log.line("the store failed: {failure}")
@@ -38,8 +47,8 @@ pub fn handle_connection(edit connection: listener.Connection, plan: Plan) {
 }
 
 fn serve_records(edit connection: listener.Connection, plan: Plan) -> ClosingReason {
-  var lookout = Lookout()
-  take_records(edit connection, plan, edit lookout) catch failure {
+  var client = Client {}
+  take_records(edit connection, plan, edit client) catch failure {
     end = match failure {
       listener.EndReason(reason) => reason
       // The end of a shutdown's time interrupts a wait for the store, which isn't at fault.
@@ -48,7 +57,8 @@ fn serve_records(edit connection: listener.Connection, plan: Plan) -> ClosingRea
     }
 
     if end is :draining | :closed {
-      as_cleanup(() => send_last_news(edit connection, edit lookout))
+      as_cleanup(() => send_last_news(edit connection, edit client))
+      send_put_off(edit connection, client)
 
       // A client that has closed only its sending side is still reading.
       if end is :closed and connection.buffered_size() > 0 { return :unfinished_line }
@@ -58,19 +68,20 @@ fn serve_records(edit connection: listener.Connection, plan: Plan) -> ClosingRea
     fail end
   }
 
-  send_answers(edit connection, edit lookout)
+  send_answers(edit connection, edit client)
+  send_put_off(edit connection, client)
   :not_json
 }
 
 // Returns at a line that isn't JSON.
-fn take_records(edit connection: listener.Connection, plan: Plan, edit lookout: Lookout) {
+fn take_records(edit connection: listener.Connection, plan: Plan, edit client: Client) {
   var input_line = 0
   loop {
-    send_answers(edit connection, edit lookout)
-    first = read_line_or_answer(edit connection, lookout) else continue
+    send_answers(edit connection, edit client)
+    first = read_line_or_answer(edit connection, client.lookout) else continue
     shutdown.check_intake()
     batch = read_batch(edit connection, first, edit input_line)
-    submit(edit connection, plan, batch, edit lookout)
+    submit(edit connection, plan, batch, edit client.lookout)
     if batch.is_foreign { return }
   }
 }
@@ -178,39 +189,67 @@ fn first_reply(sent: Submission, outcome: Outcome, edit lookout: Lookout) -> pro
   }
 }
 
-fn send_answers(edit connection: listener.Connection, edit lookout: Lookout) {
-  answered = latest.peek(state => lookout.take_answered(state))
-  send_answers_to(edit connection, answered)
-}
-
-// An answer never changes, so each write can read its own version of the store.
-fn send_answers_to(edit connection: listener.Connection, answered: [RecordId]) {
-  for ids in answered.chunks(replies_per_write) {
-    send(edit connection, latest.read(state => answer_lines(state, ids)))
-  }
+fn send_answers(edit connection: listener.Connection, edit client: Client) {
+  answered = latest.peek(state => client.lookout.take_answered(state))
+  client.put_off.append(pay(edit connection, answered, should_put_off: shutdown.is_late))
 }
 
 // Accounts for each record that the client is owed an answer to, when it can send no more.
-fn send_last_news(edit connection: listener.Connection, edit lookout: Lookout) {
+fn send_last_news(edit connection: listener.Connection, edit client: Client) {
   (answered, waiting) = latest.peek(state => {
-    ready = lookout.take_answered(state)
-    (ready, protocol.still_waiting(state, lookout.owed.ids()))
+    ready = client.lookout.take_answered(state)
+    (ready, protocol.still_waiting(state, client.lookout.owed.ids()))
   })
 
-  send_answers_to(edit connection, answered)
+  client.put_off.append(pay(edit connection, answered, should_put_off: shutdown.is_late))
   for part in waiting.chunks(replies_per_write) {
     send(edit connection, protocol.still_waiting_lines(part))
   }
 }
 
-fn answer_lines(state: State, ids: [RecordId]) -> Text {
-  var lines = ""
-  for id in ids {
-    answer = state.answer(id) else panic("a record whose turn has passed has an answer")
-    lines.add(protocol.answered(answer).line())
+// These get whatever is left of the shutdown's time.
+fn send_put_off(edit connection: listener.Connection, client: Client) {
+  _ = pay(edit connection, client.put_off, should_put_off: () => false) catch error.Error(failure) {
+    if not tasks.is_canceled() { fail failure }
+  }
+}
+
+// Sends each answer as often as it's owed, and at least once. Returns the repeats that it put off.
+fn pay(
+  edit connection: listener.Connection,
+  debts: [Debt],
+  should_put_off: fn() -> Bool,
+) -> List<Debt> {
+  var put_off = List<Debt>()
+  for part in debts.chunks(replies_per_write) {
+    // An answer never changes, so each part can read its own version of the store.
+    answers = latest.read(state => part.map(debt => answer_line(state, debt.id)))
+    var lines = "", line_count = 0
+    for index, debt in part {
+      for sent in 0..debt.times {
+        if sent > 0 and should_put_off() {
+          put_off.push(Debt { id: debt.id, times: debt.times - sent })
+          break
+        }
+
+        lines.add(answers[index])
+        line_count += 1
+        if line_count % replies_per_write == 0 {
+          send(edit connection, replace(edit lines, ""))
+          _ = tasks.yield_now()  // A send to a fast reader never waits.
+        }
+      }
+    }
+
+    send(edit connection, lines)
   }
 
-  lines
+  put_off
+}
+
+fn answer_line(state: State, id: RecordId) -> Text {
+  answer = state.answer(id) else panic("a record whose turn has passed has an answer")
+  protocol.answered(answer).line()
 }
 
 fn send(edit connection: listener.Connection, lines: Str) {
