@@ -5,16 +5,23 @@ The test runner sets PROGRAM and PORT. By hand, they're tmp/main and any free po
 import contextlib
 import json
 import os
+import random
+import resource
+import selectors
 import socket
 import subprocess
 import tempfile
 import threading
+import time
 from pathlib import Path
 
 PROJECT = Path(__file__).resolve().parent.parent
 PROGRAM = os.environ.get("PROGRAM", PROJECT / "tmp" / "main")
 LINE = "447700900001"  # The first of smith's.
 SHUTDOWN = {"status": "closing", "reason": "shutdown"}
+
+# Some scripts open a thousand connections or more.
+resource.setrlimit(resource.RLIMIT_NOFILE, (resource.getrlimit(resource.RLIMIT_NOFILE)[1],) * 2)
 
 
 class Server:
@@ -54,6 +61,39 @@ class Server:
         with Client(self) as client:
             client.send(json.dumps({"ask": kind, "family": family, "month": "2027-01"}).encode() + b"\n")
             return client.hear()
+
+    def feed(self, ids, connections):
+        """Deals the records at random to connections that all send at once, and read as they go.
+
+        Returns the seconds that it took for every record to be priced.
+        """
+        hands, rng = [[] for _ in range(connections)], random.Random(1)
+        for id in ids:
+            rng.choice(hands).append(id)
+        with contextlib.ExitStack() as stack, selectors.DefaultSelector() as selector:
+            unsent, unread = {}, {}
+            for hand in hands:
+                client = stack.enter_context(socket.create_connection(("127.0.0.1", self.port)))
+                client.setblocking(False)
+                selector.register(client, selectors.EVENT_READ | selectors.EVENT_WRITE)
+                unsent[client], unread[client] = memoryview(self.calls(hand)), b""
+
+            began, priced = time.monotonic(), 0
+            while priced < len(ids):
+                ready = selector.select(120)
+                assert ready, f"nothing more came after {priced} answers"
+                for (client, *_), events in ready:
+                    if events & selectors.EVENT_WRITE:
+                        unsent[client] = unsent[client][client.send(unsent[client]):]
+                        if not unsent[client]:
+                            selector.modify(client, selectors.EVENT_READ)
+                    if events & selectors.EVENT_READ:
+                        more = client.recv(1 << 16)
+                        lines, _, unread[client] = (unread[client] + more).rpartition(b"\n")
+                        answers = lines.count(b'"priced"')
+                        assert more and answers + lines.count(b'"waiting"') == lines.count(b'"status"'), lines
+                        priced += answers
+            return time.monotonic() - began
 
 
 class Client:
