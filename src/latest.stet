@@ -2,7 +2,6 @@
 // the functions that borrow one can't wait for a client, and should return only what they need.
 import error
 import server/marks
-import server/saved_state
 import server/store
 import ./state { State, database }
 
@@ -26,6 +25,3 @@ fn read_from<T: Copy + Owned>(take first: Frozen<State>, f: Reader<T>) -> T {
     }
   }
 }
-
-// Lets a wait end when `test` may have become true.
-pub fn watch(test: pure fn(State) -> Bool) -> saved_state.Watch { database.watch(test) }

@@ -1,5 +1,6 @@
 import system { FakeDisk }
 import server/rules
+import server/saved_state
 import server/saved_state_disk
 import ./helpers { record, sample_plan }
 

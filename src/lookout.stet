@@ -1,115 +1,196 @@
-// Finds a connection's answers as they become ready. One that's owed answers in many families
-// follows the turns that move, since going through them all at each record would hold everyone up.
+// Knows what each connection is owed, and wakes it when an answer is ready. It follows the turns
+// that move once for them all, so a connection looks only at the families where it has news.
 import ./owed { Debt, Owed, is_each_family_in_order, times_in }
 import ./records { FamilyName, RecordId }
 import ./state { State }
+import ./watchers { ClientId, Watchers }
 
-// A connection with more families than this wakes when any turn moves, so few should have that
-// many.
-const few_families = 1_000
+pub shared port Lookout = Books { add, catch_up, has_news, is_owed, owed_ids, take_answered, leave }
+default Lookout = Books()
 
-pub type Lookout {
-  pub readonly owed: Owed = Owed(),
-  moves_seen: Int = 0,             // What `State.moves` was at the last look.
-  added: Set<FamilyName> = Set(),  // Since then. A repeat has its answer though no turn moves.
+// `news` has the families in which an answer may be ready.
+data Page { owed: Owed = Owed(), news: Deque<FamilyName> = Deque() }
 
-  // The state at the last look, and whether the store's history has been true at every look.
+pub type Books {
+  pages: Map<ClientId, Page> = Map(),
+  watchers: Watchers = Watchers(),
+  moves_seen: Int = 0,  // What `State.moves` was when it last caught up.
+
+  // The state at that time, and whether the store's history has been true every time.
   seen: ProofOnly<State?> = proof_only(none),
   was_history_true: ProofOnly<Bool> = proof_only(true),
 }
   claim if @seen is some(seen) { seen.moves() returns _ and seen.moves() == @moves_seen }
-  // Whatever is owed wasn't ready at the last look, or is in a family that was added since.
+  // Whatever is owed is in its client's news, or is watched for.
+  claim every client: ClientId, id: RecordId {
+    @times(client, id) == 0
+      or @is_news(client, id.0)
+      or (@watchers.number(id.0, client) is some(number) and number <= id.1)
+  }
+  // No turn had passed a number that's watched for, when it last caught up.
   claim if @was_history_true {
-    every id: RecordId {
-      @owed.times(id) == 0
-        or @added.has(id.0)
-        or (@seen is some(seen) and id.1 >= seen.next_number(id.0))
-    }
-  }
-
-// Whether the store's history has been true so far, up to and including `state`.
-pub spec fn Lookout.can_trust(self, state: State) -> Bool {
-  @was_history_true and if @seen is some(seen) { state.remembers(seen) }
-}
-
-pub fn Lookout.new() -> Lookout {
-  claim every id: RecordId { result.owed.times(id) == 0 }
-  claim every state: State { result.can_trust(state) }
-
-  Lookout {}
-}
-
-pub fn Lookout.add(edit self, id: RecordId) {
-  claim every other: RecordId {
-    @owed.times(other) == (old @owed).times(other) + if other == id { 1 } else { 0 }
-  }
-
-  claim identical(@seen, old @seen) and @was_history_true == old @was_history_true
-
-  @owed.add(id)
-  _ = @added.add(id.0)
-}
-
-pub fn Lookout.should_look(self, state: State) -> Bool {
-  // It's never false while an answer that's owed is ready.
-  claim if @can_trust(state) and not result {
-    every id: RecordId { @owed.times(id) == 0 or id.1 >= state.next_number(id.0) }
-  }
-
-  if @owed.family_count() <= few_families {
-    @owed.has_answered(state)
-  } else {
-    state.moves() != @moves_seen or not @added.is_empty()
-  }
-}
-
-// Removes the records that have their answers, and returns each family's in order.
-pub fn Lookout.take_answered(edit self, state: State) -> List<Debt> {
-  // Every answer that's ready is handed over as often as it was owed, and the rest are still owed.
-  claim if (old self).can_trust(state) {
-    every id: RecordId {
-      if id.1 < state.next_number(id.0) {
-        times_in(result, id) == (old @owed).times(id) and @owed.times(id) == 0
-      } else {
-        times_in(result, id) == 0 and @owed.times(id) == (old @owed).times(id)
+    every family: FamilyName, client: ClientId {
+      if @watchers.number(family, client) is some(number) {
+        @seen is some(seen) and number >= seen.next_number(family)
       }
     }
   }
 
-  claim is_each_family_in_order(result)
+// How many answers to this record a client is owed.
+spec fn Books.times(self, client: ClientId, id: RecordId) -> Int {
+  if @pages.get(client) is some(page) { page.owed.times(id) } else { 0 }
+}
 
-  // The next look needs only the history from this one on.
-  claim @seen is some(seen)
-    and identical(seen, state)
-    and @was_history_true == (old self).can_trust(state)
+spec fn Books.is_news(self, client: ClientId, family: FamilyName) -> Bool {
+  @pages.get(client) is some(page) and page.news.has(family)
+}
 
-  families = @families_to_check(state)
+// Whether the store's history has been true so far, up to and including `state`.
+spec fn Books.can_trust(self, state: State) -> Bool {
+  @was_history_true and if @seen is some(seen) { state.remembers(seen) }
+}
+
+// Whether it has caught up with `state` since `earlier`, and needs only the history from there on.
+spec fn Books.has_seen(self, earlier: Books, state: State) -> Bool {
+  @seen is some(seen) and identical(seen, state) and @was_history_true == earlier.can_trust(state)
+}
+
+spec fn Books.has_history_of(self, earlier: Books) -> Bool {
+  identical(@seen, earlier.seen) and @was_history_true == earlier.was_history_true
+}
+
+fn Books.new() -> Books {
+  claim every client: ClientId, id: RecordId { result.times(client, id) == 0 }
+  claim every state: State { result.can_trust(state) }
+
+  Books {}
+}
+
+pub fn Books.add(edit self, client: ClientId, id: RecordId) {
+  claim every to: ClientId, other: RecordId {
+    @times(to, other)
+      == (old self).times(to, other) + if to == client and other == id { 1 } else { 0 }
+  }
+
+  claim @has_history_of(old self)
+
+  edit page = @pages.get_or_insert(client, Page {})
+  page.owed.add(id)
+  page.news.push_back(id.0)  // A repeat may have its answer, though no turn moves.
+}
+
+// Gives news to each client that's owed an answer which has become ready, and wakes it.
+pub fn Books.catch_up(edit self, state: Frozen<State>) {
+  claim every client: ClientId, id: RecordId { @times(client, id) == (old self).times(client, id) }
+  claim @has_seen(old self, state)
+
   moves = state.moves()
+  for family in @families_to_check(state) {
+    for client in @watchers.passed(family, state.next_number(family)) {
+      @watchers.remove(family, client)
+      edit page = @pages.get(client) else continue
+      page.news.push_back(family)
+      client.wake_all()
+    }
+  }
+
   @was_history_true = proof_only(@can_trust(state))
   @seen = proof_only(state)
   @moves_seen = moves
-  @added = Set()
+}
 
+// Those that have moved, unless it's quicker to go through all that are watched.
+fn Books.families_to_check(self, state: State) -> Set<FamilyName> {
+  claim if @can_trust(state) {
+    every family: FamilyName, client: ClientId {
+      if @watchers.number(family, client) is some(number) and number < state.next_number(family) {
+        result.has(family)
+      }
+    }
+  }
+
+  if @watchers.family_count() > state.moves() - @moves_seen
+      and state.moved_since(@moves_seen) is some(moved) {
+    return moved
+  }
+
+  @watchers.families()
+}
+
+pub fn Books.has_news(self, client: ClientId) -> Bool {
+  // It's never false while an answer that's owed was ready when it last caught up.
+  claim if @was_history_true and not result and @seen is some(seen) {
+    every id: RecordId { @times(client, id) == 0 or id.1 >= seen.next_number(id.0) }
+  }
+
+  @pages.get(client) is some(page) and not page.news.is_empty()
+}
+
+pub fn Books.is_owed(self, client: ClientId) -> Bool {
+  claim result == any id: RecordId { @times(client, id) > 0 }
+
+  @pages.get(client) is some(page) and not page.owed.is_empty()
+}
+
+// Lists each record once, by family and then by number.
+pub fn Books.owed_ids(self, client: ClientId) -> List<RecordId> {
+  claim every id: RecordId { result.has(id) == (@times(client, id) > 0) }
+  claim every i in 1..result.size { result[i - 1] < result[i] }
+
+  if @pages.get(client) is some(page) { page.owed.ids() } else { [] }
+}
+
+// Removes and returns up to `limit` of a client's records that have their answers.
+pub fn Books.take_answered(
+  edit self,
+  client: ClientId,
+  state: Frozen<State>,
+  limit: Size,
+) -> List<Debt> {
+  // An answer is handed over only when it's ready, and as often as it was owed. The rest are still
+  // owed, and so is all that other clients were.
+  claim every debt in result { debt.id.1 < state.next_number(debt.id.0) }
+  claim every to: ClientId, id: RecordId {
+    @times(to, id) + (if to == client { times_in(result, id) } else { 0 })
+      == (old self).times(to, id)
+  }
+
+  // It gets every one that's ready, unless it reaches the limit.
+  claim result.size <= limit
+  claim if (old self).can_trust(state) and result.size < limit {
+    every id: RecordId { @times(client, id) == 0 or id.1 >= state.next_number(id.0) }
+  }
+
+  // Each family's are in order, and come before any of that family's that are left.
+  claim is_each_family_in_order(result)
+  claim every debt in result, number in 1..=debt.id.1 { @times(client, (debt.id.0, number)) == 0 }
+
+  claim @has_seen(old self, state)
+
+  @catch_up(state)
   var answered = List<Debt>()
-  for family in families {
-    turn = state.next_number(family)
-    while @owed.take_first_below(family, turn) is some(debt) { answered.push(debt) }
+  edit page = @pages.get(client) else return answered
+  while answered.size < limit and page.news.first() is some(family) {
+    if page.owed.take_first_below(family, state.next_number(family)) is some(debt) {
+      answered.push(debt)
+      continue
+    }
+
+    if page.owed.first(family) is some(number) { @watchers.put(family, client, number) }
+    page.news.pop_front()
   }
 
   answered
 }
 
-fn Lookout.families_to_check(self, state: State) -> Set<FamilyName> {
-  claim if @can_trust(state) {
-    every id: RecordId {
-      if @owed.times(id) > 0 and id.1 < state.next_number(id.0) { result.has(id.0) }
-    }
+// Forgets a client whose connection has ended.
+pub fn Books.leave(edit self, client: ClientId) {
+  claim every to: ClientId, id: RecordId {
+    @times(to, id) == if to == client { 0 } else { (old self).times(to, id) }
   }
 
-  if @owed.family_count() > max(few_families, state.moves() - @moves_seen)
-      and state.moved_since(@moves_seen) is some(moved) {
-    return moved.union(@added)
-  }
+  claim @has_history_of(old self)
 
-  @owed.families()
+  page = @pages.swap_remove(client) else return
+  for family in page.owed.families() { @watchers.remove(family, client) }
 }

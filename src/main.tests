@@ -160,7 +160,6 @@ test "a client that's owed answers in over a thousand families gets each as its 
   scenarios.run(main, settings: flags, files: [("plan.json", plan)], () => {
     expect final_replies("a", List.filled_by(1_003, i => numbered_call(i, 2)).join("")).is_empty()
 
-    // Partway through, the client is down to a thousand families.
     for i in 0..6 {
       expect talk("a", call("jones", 1, 60)) == ["priced jones 1 0.0300"]
       expect talk("b", numbered_call(i, 1)) == ["priced {i} 1 0.0300"]

@@ -2,7 +2,6 @@
 // which takes no more room than once.
 import sorted { SortedMap }
 import ./records { FamilyName, RecordId, RecordNumber }
-import ./state { State }
 
 pub type Times = Int where it >= 1
 pub data Debt { id: RecordId, times: Times }
@@ -79,14 +78,6 @@ pub fn Owed.take_first_below(edit self, family: FamilyName, turn: RecordNumber) 
   if numbers.is_empty() { _ = @numbers.swap_remove(family) }
   Debt { id: (family, first.key), times: first.value }
 }
-
-pub fn Owed.has_answered(self, state: State) -> Bool {
-  claim result == any id: RecordId { @times(id) > 0 and id.1 < state.next_number(id.0) }
-
-  @numbers.any((family, _) => @first(family) is some(first) and first < state.next_number(family))
-}
-
-pub fn Owed.family_count(self) -> Size { @numbers.size }
 
 pub fn Owed.families(self) -> Set<FamilyName> {
   claim every id: RecordId { @times(id) == 0 or result.has(id.0) }

@@ -12,6 +12,7 @@ import ./protocol { ClosingReason }
 import ./records { RecordId }
 import ./shutdown
 import ./state { Outcome, State, Submission, database }
+import ./watchers { ClientId }
 
 const max_line_size = 4_096
 const max_batch_size = 500
@@ -29,13 +30,13 @@ pub const options: listener.Options = listener.Options {
   limits: tasks.Limits { cpu: :per_slice(10s), memory: 512 << 20 },
 }
 
-// What a connection has yet to tell its client.
-type Client {
-  lookout: Lookout = Lookout(),
+// However a connection ends, the lookout forgets what it was owed.
+unique type Client {
+  id: ClientId,
 
   // Late in a shutdown, an answer's repeats wait until every record has been accounted for once.
   put_off: List<Debt> = [],
-}
+} cleanup Lookout.leave(id)
 
 pub fn handle_connection(edit connection: listener.Connection, plan: Plan) {
   reason = serve_records(edit connection, plan) catch error.Error(failure) {
@@ -47,7 +48,7 @@ pub fn handle_connection(edit connection: listener.Connection, plan: Plan) {
 }
 
 fn serve_records(edit connection: listener.Connection, plan: Plan) -> ClosingReason {
-  var client = Client {}
+  var client = Client { id: tasks.Notify.new() }
   take_records(edit connection, plan, edit client) catch failure {
     end = match failure {
       listener.EndReason(reason) => reason
@@ -78,10 +79,10 @@ fn take_records(edit connection: listener.Connection, plan: Plan, edit client: C
   var input_line = 0
   loop {
     send_answers(edit connection, edit client)
-    first = read_line_or_answer(edit connection, client.lookout) else continue
+    first = read_line_or_answer(edit connection, client.id) else continue
     shutdown.check_intake()
     batch = read_batch(edit connection, first, edit input_line)
-    submit(edit connection, plan, batch, edit client.lookout)
+    submit(edit connection, plan, batch, client.id)
     if batch.is_foreign { return }
   }
 }
@@ -126,8 +127,8 @@ fn read_batch(
 }
 
 // Returns none if an answer that's owed may be ready first, as when another client fills a gap.
-fn read_line_or_answer(edit connection: listener.Connection, lookout: Lookout) -> List<u8>? {
-  if lookout.owed.is_empty() {
+fn read_line_or_answer(edit connection: listener.Connection, client: ClientId) -> List<u8>? {
+  if not Lookout.is_owed(client) {
     connection.mark_idle()  // A shutdown doesn't wait for a connection that is between requests.
     return connection.read_line(max_line_size)
   }
@@ -135,16 +136,21 @@ fn read_line_or_answer(edit connection: listener.Connection, lookout: Lookout) -
   // A shutdown would cancel an idle session before it could list its records. So this one isn't
   // marked idle, and looks for a shutdown itself. It has no time limit, but TCP keepalive drops a
   // dead client.
-  news = latest.watch(state => lookout.should_look(state))
   while not has_line(connection) and connection.buffered_size() <= max_line_size + 1 {
     shutdown.check_intake()
-    event = connection.wait_for_more_input_or(news.key, shutdown.poll, () => news.is_due())
+    event = connection.wait_for_more_input_or(client, shutdown.poll, () => Lookout.has_news(client))
     if event is :condition_met { return none }
-    if event is :timed_out and listener.is_draining() { fail listener.EndReason.draining }
+    if event is :timed_out {
+      if listener.is_draining() { fail listener.EndReason.draining }
+      wake_for_answers()  // A change can be saved after its own connection has ended.
+    }
   }
 
   connection.read_line(max_line_size)
 }
+
+// Wakes each connection that's owed an answer which has become ready.
+fn wake_for_answers() { latest.peek(state => Lookout.catch_up(state)) }
 
 // Whether the next line has all arrived, and isn't too long.
 fn has_line(connection: listener.Connection) -> Bool {
@@ -152,7 +158,7 @@ fn has_line(connection: listener.Connection) -> Bool {
 }
 
 // Saves the batch, replies to its requests, and says which records were refused or have to wait.
-fn submit(edit connection: listener.Connection, plan: Plan, batch: Batch, edit lookout: Lookout) {
+fn submit(edit connection: listener.Connection, plan: Plan, batch: Batch, client: ClientId) {
   send(edit connection, batch.complaints_after(0))
 
   var done = 0
@@ -160,12 +166,11 @@ fn submit(edit connection: listener.Connection, plan: Plan, batch: Batch, edit l
     shutdown.check_intake()
     rest = batch.submissions[done..]
     outcomes = database.change(rules.no_caller(), (state, _) => state.submit_some(plan, rest))
+    wake_for_answers()
 
     var replies = ""
     for index, outcome in outcomes {
-      if first_reply(rest[index], outcome, edit lookout) is some(reply) {
-        replies.add(reply.line())
-      }
+      if first_reply(rest[index], outcome, client) is some(reply) { replies.add(reply.line()) }
 
       done += 1
       replies.add(batch.complaints_after(done))
@@ -176,12 +181,12 @@ fn submit(edit connection: listener.Connection, plan: Plan, batch: Batch, edit l
 }
 
 // A record that's accepted is owed its answer, and needs no other reply unless it has to wait.
-fn first_reply(sent: Submission, outcome: Outcome, edit lookout: Lookout) -> protocol.Reply? {
+fn first_reply(sent: Submission, outcome: Outcome, client: ClientId) -> protocol.Reply? {
   match (sent, outcome) {
     (:request(request), :statement(statement)) => protocol.statement(request, statement)
     (:record(record), :refused(reason)) => protocol.refused(record, reason)
     (:record(record), :accepted) => {
-      lookout.add(record.id())
+      Lookout.add(client, record.id())
       missing = latest.peek(state => state.next_number(record.family))
       if missing < record.number { protocol.waiting(record.id(), missing) } else { none }
     }
@@ -190,21 +195,31 @@ fn first_reply(sent: Submission, outcome: Outcome, edit lookout: Lookout) -> pro
 }
 
 fn send_answers(edit connection: listener.Connection, edit client: Client) {
-  answered = latest.peek(state => client.lookout.take_answered(state))
-  client.put_off.append(pay(edit connection, answered, should_put_off: shutdown.is_late))
+  loop {
+    answered = latest.peek(state => Lookout.take_answered(client.id, state, replies_per_write))
+    client.put_off.append(pay(edit connection, answered, should_put_off: shutdown.is_late))
+    if answered.size < replies_per_write { return }
+  }
 }
 
 // Accounts for each record that the client is owed an answer to, when it can send no more.
 fn send_last_news(edit connection: listener.Connection, edit client: Client) {
-  (answered, waiting) = latest.peek(state => {
-    ready = client.lookout.take_answered(state)
-    (ready, protocol.still_waiting(state, client.lookout.owed.ids()))
-  })
+  loop {
+    send_answers(edit connection, edit client)
+    waiting = latest.peek(state => still_waiting(client.id, state)) else continue
+    for part in waiting.chunks(replies_per_write) {
+      send(edit connection, protocol.still_waiting_lines(part))
+    }
 
-  client.put_off.append(pay(edit connection, answered, should_put_off: shutdown.is_late))
-  for part in waiting.chunks(replies_per_write) {
-    send(edit connection, protocol.still_waiting_lines(part))
+    return
   }
+}
+
+// Returns none if some of the records that the client is owed for may have their answers.
+fn still_waiting(client: ClientId, state: Frozen<State>) -> List<protocol.Waiting>? {
+  Lookout.catch_up(state)
+  if Lookout.has_news(client) { return none }
+  protocol.still_waiting(state, Lookout.owed_ids(client))
 }
 
 // These get whatever is left of the shutdown's time.

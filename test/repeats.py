@@ -72,3 +72,12 @@ for ending in (shut_down, close_sending_side, fill_gaps, shut_down_while_answeri
         with Server(FAMILIES, STET_MEMORY="48M") as server, Client(server) as client:
             client.send_waiting(ids, SENDS // len(ids))
             ending(server, client, ids, SENDS // len(ids))
+
+print("a new connection for each repeat", flush=True)
+with Server(FAMILIES, STET_MEMORY="48M") as server:
+    for _ in range(SENDS // len(MANY_FAMILIES)):
+        with Client(server) as client:
+            client.send_waiting(MANY_FAMILIES)
+    with Client(server) as client:
+        client.send_waiting(MANY_FAMILIES)
+        fill_gaps(server, client, MANY_FAMILIES, 1)
