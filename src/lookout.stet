@@ -1,7 +1,7 @@
 // Knows what each connection is owed, and wakes it when an answer is ready. It follows the turns
 // that move once for them all, so a connection looks only at the families where it has news.
 import ./owed { Debt, Owed, is_each_family_in_order, times_in }
-import ./records { FamilyName, RecordId }
+import ./records { FamilyName, RecordId, RecordNumber }
 import ./state { State }
 import ./watchers { ClientId, Watchers }
 
@@ -85,18 +85,47 @@ pub fn Books.catch_up(edit self, state: Frozen<State>) {
   claim @has_seen(old self, state)
 
   moves = state.moves()
-  for family in @families_to_check(state) {
-    for client in @watchers.passed(family, state.next_number(family)) {
-      @watchers.remove(family, client)
-      edit page = @pages.get(client) else continue
-      page.news.push_back(family)
-      client.wake_all()
+  families = @families_to_check(state)
+  for family in families {
+    invariant if (old self).can_trust(state) {
+      every name: FamilyName, client: ClientId {
+        if @watchers.number(name, client) is some(number) {
+          _rest.has(name) or number >= state.next_number(name)
+        }
+      }
     }
+
+    @tell_watchers(family, state.next_number(family))
   }
 
   @was_history_true = proof_only(@can_trust(state))
   @seen = proof_only(state)
   @moves_seen = moves
+}
+
+fn Books.tell_watchers(edit self, family: FamilyName, turn: RecordNumber) {
+  claim every client: ClientId, id: RecordId { @times(client, id) == (old self).times(client, id) }
+  claim @has_history_of(old self)
+  claim every name: FamilyName, client: ClientId {
+    if @watchers.number(name, client) is some(number) {
+      (old @watchers).number(name, client) == number and (name != family or number >= turn)
+    }
+  }
+
+  clients = @watchers.passed(family, turn)
+  for done, client in clients {
+    invariant every name: FamilyName, other: ClientId {
+      if @watchers.number(name, other) is some(number) {
+        (old @watchers).number(name, other) == number
+          and not (name == family and clients[..done].has(other))
+      }
+    }
+
+    @watchers.remove(family, client)
+    edit page = @pages.get(client) else continue
+    page.news.push_back(family)
+    client.wake_all()
+  }
 }
 
 // Those that have moved, unless it's quicker to go through all that are watched.
@@ -171,6 +200,11 @@ pub fn Books.take_answered(
   var answered = List<Debt>()
   edit page = @pages.get(client) else return answered
   while answered.size < limit and page.news.first() is some(family) {
+    invariant is_each_family_in_order(answered)
+    invariant every debt in answered, number: RecordNumber {
+      number > debt.id.1 or page.owed.times((debt.id.0, number)) == 0
+    }
+
     if page.owed.take_first_below(family, state.next_number(family)) is some(debt) {
       answered.push(debt)
       continue

@@ -24,6 +24,10 @@ pub fn Owed.new() -> Owed {
 pub fn Owed.is_empty(self) -> Bool {
   claim result == every id: RecordId { @times(id) == 0 }
 
+  prove every family, numbers in @numbers {
+    numbers.first() is some(first) and @times((family, first.key)) > 0
+  }
+
   @numbers.is_empty()
 }
 
@@ -41,8 +45,28 @@ pub fn Owed.ids(self) -> List<RecordId> {
   claim every i in 1..result.size { result[i - 1] < result[i] }
 
   var ids = List<RecordId>()
-  for family in @numbers.keys().sorted() {
-    for number in @numbers[family].keys() { ids.push((family, number)) }
+  families = @numbers.keys().sorted()
+  prove every i in 1..families.size { families[i - 1] < families[i] }
+  for at, family in families {
+    invariant every id: RecordId { ids.has(id) == (@times(id) > 0 and families[..at].has(id.0)) }
+    invariant every i in 1..ids.size { ids[i - 1] < ids[i] }
+    invariant ids.is_empty() or (at > 0 and ids[ids.size - 1].0 <= families[at - 1])
+
+    spec before = ids
+    numbers = @numbers[family].keys()
+    prove every number: RecordNumber { numbers.has(number) == (@times((family, number)) > 0) }
+    prove every i in 1..numbers.size { numbers[i - 1] < numbers[i] }
+    for done, number in numbers {
+      invariant every id: RecordId {
+        ids.has(id) == (before.has(id) or (id.0 == family and numbers[..done].has(id.1)))
+      }
+
+      invariant every i in 1..ids.size { ids[i - 1] < ids[i] }
+      invariant if done == 0 { ids == before } else { ids.last() == (family, numbers[done - 1]) }
+
+      prove if ids.last() is some(previous) { previous < (family, number) }
+      ids.push((family, number))
+    }
   }
 
   ids
