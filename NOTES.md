@@ -1,10 +1,7 @@
 # Notes
 
 ## Open questions about the spec
-- **Should a late record get back the minutes that the next month's calls have used?** We assume
-  not, since a second is used only once, and a call can't use a later month's. So if a February call
-  has used January's last minutes, a January call with a higher number is charged, even while
-  February's own are unused. Without `rollover_from`, that call would have been free.
+None.
 
 ## Rules that must always hold
 1. My family pays what it would if its records were priced one at a time, by their numbers, however
@@ -28,9 +25,14 @@
     the month before.
 
 ## Other rules
+- A family is known only by its name. A renamed one is a new family, and a name that's used again is
+  the old one.
 - Numbers count each family's records, from 1.
 - Included minutes are for a calendar month. A call's month is the one in which it began, however
   late its record comes.
+- A second is used once, and rolled-over seconds go first, even if a late record is then charged. So
+  if a February call has used January's last minutes, a January call with a higher number pays, even
+  while February's own are unused.
 - From a family's `rollover_from` on, what a month leaves unused can pay for the next month's calls,
   and then lapses. A call uses those seconds first. A month with no calls rolls over whole, and
   nothing waits for an invoice or for today's date.

@@ -7,7 +7,14 @@ also issues each family's monthly invoice.
     stet build
     tmp/main --listen 127.0.0.1:7000 --plan plan.json --data data
 
-Then send it two records, the wrong way round:
+That first start makes an empty store. **Start it with `DATA_THERE=1` from then on:**
+
+    DATA_THERE=1 tmp/main --listen 127.0.0.1:7000 --plan plan.json --data data
+
+It then refuses a `--data` that has no store, and exits with 2. Without that, a mistyped `--data`
+starts another empty store, and families' invoices come to nothing.
+
+Now send it two records, the wrong way round:
 
     exec 3<> /dev/tcp/127.0.0.1/7000    # in bash
     echo '{"family":"smith","number":2,"line":"447700900002","dialed":"442079460000","start":"2027-01-08T17:59:00Z","seconds":95}' >&3
@@ -34,6 +41,11 @@ There's no sign-in and no TLS, so listen only where the records department alone
 the peak hours, the destinations and the families. Rates are for a minute, with up to four places.
 Increments are in seconds, so with `first` 30 and `next` 6, a call of 31 seconds is billed as 36.
 Only a destination that `is_included` uses included minutes.
+
+**Don't rename a family, or give an old name to a new customer.** A family is known only by its
+name. A renamed one is a new family, which starts from record 1 with new minutes, and a call that's
+sent under both names is billed to both. Whoever is given an old name takes over its numbering, the
+minutes that it has used, and whatever it has yet to be invoiced for.
 
 A family may have `rollover_from`, the first month whose unused minutes roll over:
 

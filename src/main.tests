@@ -275,6 +275,20 @@ test "the server doesn't start with a bad plan" {
   })
 }
 
+test "with DATA_THERE=1, the server starts only on a folder that has a store" {
+  with_server(() => {
+    first = send("a", call("smith", 1, 60))
+    send_sigterm()
+    start(["DATA_THERE=1"])
+    expect talk("b", call("smith", 1, 61)) == ["refused smith 1 conflict"]
+    expect send("b", call("smith", 1, 60)) == first
+
+    send_sigterm()
+    ended = run_command("--listen 127.0.0.1:8090 --plan plan.json --data dtaa")
+    expect ended.exit_code == 2 and ended.stderr.contains("DATA_THERE")
+  })
+}
+
 test "the server doesn't start with a rollover_from that isn't a real month" {
   scenarios.run(main, autostart: false, () => {
     setting = each(

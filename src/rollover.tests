@@ -78,6 +78,13 @@ test "the ticket's case 6: minutes that were used before rollover count as their
   })
 }
 
+test "a late record is charged if the next month's calls have used its minutes" {
+  with_server(from_january(), () => {
+    expect talk("a", call(1, "2027-02-01", 120)) == ["120 0.0000 120"]
+    expect talk("a", call(2, "2027-01-29", 120)) == ["0 0.2000 0"]
+  })
+}
+
 test "an invoice doesn't stop its month's minutes from rolling over, or change when they do" {
   with_server(from_january(), () => {
     january = send("a", ask("invoice", "smith", "2027-01"))
