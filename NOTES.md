@@ -1,7 +1,11 @@
 # Notes
 
 ## Open questions about the spec
-None.
+- **Should a client ever be dropped for not reading?** We assume that it still should, after a
+  minute. But TCP reports a client's reading only in steps, of up to about 360 KB, so one that reads
+  less than that in a minute can look as if it read nothing. In a review, one that read 10 lines a
+  second was served, and one that read 2 was dropped. Rule 12 can hold for the slowest readers only
+  if a client that has stopped reading keeps its connection for good.
 
 ## Rules that must always hold
 1. My family pays what it would if its records were priced one at a time, by their numbers, however
@@ -23,6 +27,10 @@ None.
     there were no such setting.
 11. Minutes roll over only once: my call is paid for only by its own month's minutes and those of
     the month before.
+12. While the server is running and its store is well, a client that keeps reading gets every reply
+    that it's owed, however busy the others are.
+13. Sending a waiting record again, however often, never costs me its answer or its place on my
+    `still_waiting` list.
 
 ## Other rules
 - A family is known only by its name. A renamed one is a new family, and a name that's used again is
@@ -89,7 +97,10 @@ None.
 - Connections get ten seconds to finish at a shutdown, and records and requests are taken for about
   the first three. Later ones aren't saved, answered or listed. The server then waits for its list
   to be read.
+- After those three seconds, an answer that's owed more than once is sent once, and its repeats
+  follow the client's other answers and its list, for as long as the shutdown lasts.
+- A client that's slow to read its `still_waiting` list gets up to five seconds more of a shutdown.
 - A shutdown doesn't wait longer for a stalled disk, and lists what's synced by then. The list may
   miss the effect of a last batch, which no client has heard about.
-- A client's `still_waiting` is true when it's sent. Another client may fill the gap later in the
-  same shutdown, and the operator's list then leaves that record out.
+- A client's `still_waiting` list is true when it begins. Another client may fill a gap later in
+  the same shutdown, and the operator's list then leaves that record out.

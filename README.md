@@ -68,7 +68,9 @@ family's records from 1, `start` is an RFC 3339 time, and `seconds` is at most a
 
 Replies don't come in the order that was sent, so match them by `family` and `number`. Each record
 gets one final reply for each time that it's sent, unless the connection ends first. Sending a
-record again is always safe, and is the way to fetch an answer that was missed.
+record again is always safe, however often, and is the way to fetch an answer that was missed. A
+client may take as long as it needs over its replies, so long as it reads about 360 KB a minute
+while they're backed up.
 
 | `status` | Final | Meaning |
 |-|-|-|
@@ -169,9 +171,12 @@ changing a family's minutes also changes what last month has left to roll over.
 - A request is refused just when its family isn't in the plan, and has no record or invoice.
 
 **Who is told what**
-- When a connection collects answers to send, it gets every one that's ready, once for each time
-  that it's owed, and each family's in order. The rest stay owed, and each is on its `still_waiting`
-  list once. Its check for ready answers never misses one. Sending them is only tested.
+- When a connection collects answers to send, it gets every one that's ready, up to the number that
+  it asked for, and each family's in order. Each comes with the number of times that it's owed. The
+  rest stay owed, and each is on its `still_waiting` list once. Sending them is only tested.
+- Its check for ready answers never misses one that was ready when the server last looked at the
+  store. That it looks again after each change is only tested.
+- Nothing that one connection sends or collects, and not its end, changes what another is owed.
 - The list that a shutdown takes from the store has every waiting record once, and no other.
 
 ### Where the proofs stop
@@ -191,8 +196,13 @@ they're stated above, but not in the form that's checked.
   and that one which lists a prefix, a family or a line twice doesn't, nor one with a bad
   `rollover_from`.
 - That a connection submits the records that it read, counts an answer as owed for each one that's
-  accepted, wakes when one is ready, and sends what it collects. Under heavy load, a client that's
-  slow to read can be cut off first ([REVIEWS.md](REVIEWS.md)).
+  accepted, wakes when one is ready, and sends what it collects.
+- That a slow reader gets all its replies while others are busy (slow/slow_reader.py). The compiler
+  lets only src/latest.stet get a version of the store, and that lends none to code that can wait
+  for a client.
+- That repeats take no memory, and cost a client neither its answers nor its list, even in a
+  shutdown (test/repeats.py, and slow/resending.py with millions).
+- That many connections take little more work than one (test/connections.py).
 - That a shutdown prints its list.
 - That requests take effect in their place among the records, and that each gets, in order, the
   invoice, draft or refusal that was worked out for it.
@@ -211,7 +221,11 @@ Nothing tests the quota of a million at its real size, the 32 MB that a client m
 dropping a client that reads nothing for a minute, or `closing` because the server is `busy`. Opening
 data from a build without invoices, or without rollover, was tried only by hand.
 
-On four cores that it shared with its clients, the server priced 300,000 shuffled records from 50
-connections in 22 seconds (test/load.py). It issued 100,000 invoices of one call each in 3 seconds
-(test/invoices.py). Timed by hand against the build before rollover, one client's records took up
-to a tenth longer, or a fifth for families whose minutes roll over.
+The scripts in slow/ take minutes, so `stet test` leaves them out. Run each by hand, after
+`stet build`.
+
+On four cores that it shared with its clients, the server priced 500,000 shuffled records in 11
+seconds from one connection, 15 from 50 and 21 from 1,000 (slow/many_connections.py times the last
+two). It issued 100,000 invoices of one call each in 3 seconds (test/invoices.py). Timed by hand
+against the build before rollover, one client's records took up to a tenth longer, or a fifth for
+families whose minutes roll over.

@@ -1,4 +1,5 @@
 # Reviews
+The three bugs below have since been fixed, and each has a script in slow/.
 
 ## 2027-01-09, of 94b7af1
 Two bugs, both under heavy load. No wrong charge, wrong invoice or lost record was found.
