@@ -5,14 +5,23 @@ import ./records { FamilyName, RecordId, RecordNumber }
 import ./state { State }
 import ./watchers { ClientId, Watchers }
 
-pub shared port Lookout = Books { add, catch_up, has_news, is_owed, owed_ids, take_answered, leave }
-default Lookout = Books()
+pub shared port Lookout = Roster {
+  add,
+  catch_up,
+  has_news,
+  is_owed,
+  owed_ids,
+  take_answered,
+  leave,
+}
+
+default Lookout = Roster()
 
 // `news` has the families in which an answer may be ready.
-data Page { owed: Owed = Owed(), news: Deque<FamilyName> = Deque() }
+data Entry { owed: Owed = Owed(), news: Deque<FamilyName> = Deque() }
 
-pub type Books {
-  pages: Map<ClientId, Page> = Map(),
+pub type Roster {
+  entries: Map<ClientId, Entry> = Map(),
   watchers: Watchers = Watchers(),
   moves_seen: Int = 0,  // What `State.moves` was when it last caught up.
 
@@ -37,36 +46,36 @@ pub type Books {
   }
 
 // How many answers to this record a client is owed.
-spec fn Books.times(self, client: ClientId, id: RecordId) -> Int {
-  if @pages.get(client) is some(page) { page.owed.times(id) } else { 0 }
+spec fn Roster.times(self, client: ClientId, id: RecordId) -> Int {
+  if @entries.get(client) is some(entry) { entry.owed.times(id) } else { 0 }
 }
 
-spec fn Books.is_news(self, client: ClientId, family: FamilyName) -> Bool {
-  @pages.get(client) is some(page) and page.news.has(family)
+spec fn Roster.is_news(self, client: ClientId, family: FamilyName) -> Bool {
+  @entries.get(client) is some(entry) and entry.news.has(family)
 }
 
 // Whether the store's history has been true so far, up to and including `state`.
-spec fn Books.can_trust(self, state: State) -> Bool {
+spec fn Roster.can_trust(self, state: State) -> Bool {
   @was_history_true and if @seen is some(seen) { state.remembers(seen) }
 }
 
 // Whether it has caught up with `state` since `earlier`, and needs only the history from there on.
-spec fn Books.has_seen(self, earlier: Books, state: State) -> Bool {
+spec fn Roster.has_seen(self, earlier: Roster, state: State) -> Bool {
   @seen is some(seen) and identical(seen, state) and @was_history_true == earlier.can_trust(state)
 }
 
-spec fn Books.has_history_of(self, earlier: Books) -> Bool {
+spec fn Roster.has_history_of(self, earlier: Roster) -> Bool {
   identical(@seen, earlier.seen) and @was_history_true == earlier.was_history_true
 }
 
-fn Books.new() -> Books {
+fn Roster.new() -> Roster {
   claim every client: ClientId, id: RecordId { result.times(client, id) == 0 }
   claim every state: State { result.can_trust(state) }
 
-  Books {}
+  Roster {}
 }
 
-pub fn Books.add(edit self, client: ClientId, id: RecordId) {
+pub fn Roster.add(edit self, client: ClientId, id: RecordId) {
   claim every to: ClientId, other: RecordId {
     @times(to, other)
       == (old self).times(to, other) + if to == client and other == id { 1 } else { 0 }
@@ -74,13 +83,13 @@ pub fn Books.add(edit self, client: ClientId, id: RecordId) {
 
   claim @has_history_of(old self)
 
-  edit page = @pages.get_or_insert(client, Page {})
-  page.owed.add(id)
-  page.news.push_back(id.0)  // A repeat may have its answer, though no turn moves.
+  edit entry = @entries.get_or_insert(client, Entry {})
+  entry.owed.add(id)
+  entry.news.push_back(id.0)  // A repeat may have its answer, though no turn moves.
 }
 
 // Gives news to each client that's owed an answer which has become ready, and wakes it.
-pub fn Books.catch_up(edit self, state: Frozen<State>) {
+pub fn Roster.catch_up(edit self, state: Frozen<State>) {
   claim every client: ClientId, id: RecordId { @times(client, id) == (old self).times(client, id) }
   claim @has_seen(old self, state)
 
@@ -103,7 +112,7 @@ pub fn Books.catch_up(edit self, state: Frozen<State>) {
   @moves_seen = moves
 }
 
-fn Books.tell_watchers(edit self, family: FamilyName, turn: RecordNumber) {
+fn Roster.tell_watchers(edit self, family: FamilyName, turn: RecordNumber) {
   claim every client: ClientId, id: RecordId { @times(client, id) == (old self).times(client, id) }
   claim @has_history_of(old self)
   claim every name: FamilyName, client: ClientId {
@@ -122,14 +131,14 @@ fn Books.tell_watchers(edit self, family: FamilyName, turn: RecordNumber) {
     }
 
     @watchers.remove(family, client)
-    edit page = @pages.get(client) else continue
-    page.news.push_back(family)
+    edit entry = @entries.get(client) else continue
+    entry.news.push_back(family)
     client.wake_all()
   }
 }
 
 // Those that have moved, unless it's quicker to go through all that are watched.
-fn Books.families_to_check(self, state: State) -> Set<FamilyName> {
+fn Roster.families_to_check(self, state: State) -> Set<FamilyName> {
   claim if @can_trust(state) {
     every family: FamilyName, client: ClientId {
       if @watchers.number(family, client) is some(number) and number < state.next_number(family) {
@@ -146,31 +155,31 @@ fn Books.families_to_check(self, state: State) -> Set<FamilyName> {
   @watchers.families()
 }
 
-pub fn Books.has_news(self, client: ClientId) -> Bool {
+pub fn Roster.has_news(self, client: ClientId) -> Bool {
   // It's never false while an answer that's owed was ready when it last caught up.
   claim if @was_history_true and not result and @seen is some(seen) {
     every id: RecordId { @times(client, id) == 0 or id.1 >= seen.next_number(id.0) }
   }
 
-  @pages.get(client) is some(page) and not page.news.is_empty()
+  @entries.get(client) is some(entry) and not entry.news.is_empty()
 }
 
-pub fn Books.is_owed(self, client: ClientId) -> Bool {
+pub fn Roster.is_owed(self, client: ClientId) -> Bool {
   claim result == any id: RecordId { @times(client, id) > 0 }
 
-  @pages.get(client) is some(page) and not page.owed.is_empty()
+  @entries.get(client) is some(entry) and not entry.owed.is_empty()
 }
 
 // Lists each record once, by family and then by number.
-pub fn Books.owed_ids(self, client: ClientId) -> List<RecordId> {
+pub fn Roster.owed_ids(self, client: ClientId) -> List<RecordId> {
   claim every id: RecordId { result.has(id) == (@times(client, id) > 0) }
   claim every i in 1..result.size { result[i - 1] < result[i] }
 
-  if @pages.get(client) is some(page) { page.owed.ids() } else { [] }
+  if @entries.get(client) is some(entry) { entry.owed.ids() } else { [] }
 }
 
 // Removes and returns up to `limit` of a client's records that have their answers.
-pub fn Books.take_answered(
+pub fn Roster.take_answered(
   edit self,
   client: ClientId,
   state: Frozen<State>,
@@ -198,33 +207,33 @@ pub fn Books.take_answered(
 
   @catch_up(state)
   var answered = List<Debt>()
-  edit page = @pages.get(client) else return answered
-  while answered.size < limit and page.news.first() is some(family) {
+  edit entry = @entries.get(client) else return answered
+  while answered.size < limit and entry.news.first() is some(family) {
     invariant is_each_family_in_order(answered)
     invariant every debt in answered, number: RecordNumber {
-      number > debt.id.1 or page.owed.times((debt.id.0, number)) == 0
+      number > debt.id.1 or entry.owed.times((debt.id.0, number)) == 0
     }
 
-    if page.owed.take_first_below(family, state.next_number(family)) is some(debt) {
+    if entry.owed.take_first_below(family, state.next_number(family)) is some(debt) {
       answered.push(debt)
       continue
     }
 
-    if page.owed.first(family) is some(number) { @watchers.put(family, client, number) }
-    page.news.pop_front()
+    if entry.owed.first(family) is some(number) { @watchers.put(family, client, number) }
+    entry.news.pop_front()
   }
 
   answered
 }
 
 // Forgets a client whose connection has ended.
-pub fn Books.leave(edit self, client: ClientId) {
+pub fn Roster.leave(edit self, client: ClientId) {
   claim every to: ClientId, id: RecordId {
     @times(to, id) == if to == client { 0 } else { (old self).times(to, id) }
   }
 
   claim @has_history_of(old self)
 
-  page = @pages.swap_remove(client) else return
-  for family in page.owed.families() { @watchers.remove(family, client) }
+  entry = @entries.swap_remove(client) else return
+  for family in entry.owed.families() { @watchers.remove(family, client) }
 }

@@ -28,18 +28,18 @@ test "clients get what a plain list says that they're owed, and leave nothing be
 ) {
   with saved_state.Store = saved_state_disk.open_in(database, "data") {
     clients = List.filled_by(3, _ => tasks.Notify.new())
-    var books = Books(), owed = List.filled_by(3, _ => List<RecordId>())
+    var roster = Roster(), owed = List.filled_by(3, _ => List<RecordId>())
     for step in steps {
       match step {
         :send(client, is_smith, number) => {
           id: RecordId = (if is_smith { "smith" } else { "jones" }, number)
           save(id)
-          books.add(clients[client], id)
+          roster.add(clients[client], id)
           owed[client].push(id)
         }
         :collect(client, limit) => {
           ready = Set.of(owed[client].filter(id => is_ready(id)))
-          debts = latest.peek(state => books.take_answered(clients[client], state, limit))
+          debts = latest.peek(state => roster.take_answered(clients[client], state, limit))
           expect debts.size == min(ready.size, limit)
           for debt in debts {
             expect ready.has(debt.id) and debt.times == owed[client].count(id => id == debt.id)
@@ -48,19 +48,19 @@ test "clients get what a plain list says that they're owed, and leave nothing be
           }
         }
         :hang_up(client) => {
-          books.leave(clients[client])
+          roster.leave(clients[client])
           owed[client].clear()
         }
       }
 
-      latest.peek(state => books.catch_up(state))
+      latest.peek(state => roster.catch_up(state))
       for at, client in clients {
-        expect books.owed_ids(client) == Set.of(owed[at]).keys().sorted()
-        expect books.has_news(client) or not owed[at].any(id => is_ready(id))
+        expect roster.owed_ids(client) == Set.of(owed[at]).keys().sorted()
+        expect roster.has_news(client) or not owed[at].any(id => is_ready(id))
       }
     }
 
-    for client in clients { books.leave(client) }
-    expect books.pages.is_empty() and books.watchers.family_count() == 0
+    for client in clients { roster.leave(client) }
+    expect roster.entries.is_empty() and roster.watchers.family_count() == 0
   }
 }
