@@ -1,5 +1,5 @@
 #!/usr/bin/env python3
-"""Sends waiting records again, millions of times, and then ends their wait. It takes over a minute."""
+"""Sends waiting records again, millions of times, and then ends their wait. It takes about a minute."""
 import socket
 import sys
 from pathlib import Path
