@@ -1,12 +1,5 @@
 # Notes
 
-## Open questions about the spec
-- **Should a client ever be dropped for not reading?** We assume that it still should, after a
-  minute. But TCP reports a client's reading only in steps, of up to about 360 KB, so one that reads
-  less than that in a minute can look as if it read nothing. In a review, one that read 10 lines a
-  second was served, and one that read 2 was dropped. Rule 12 can hold for the slowest readers only
-  if a client that has stopped reading keeps its connection for good.
-
 ## Rules that must always hold
 1. My family pays what it would if its records were priced one at a time, by their numbers, however
    they arrive.
@@ -23,84 +16,72 @@
 8. What my invoices have asked me to pay, plus what's now carried forward, is exactly the sum of the
    charges that they cover.
 9. An issued invoice never changes, and no request changes what any call costs.
-10. A family that has never had `rollover_from` gets just the answers and invoices that it would if
-    there were no such setting.
-11. Minutes roll over only once: my call is paid for only by its own month's minutes and those of
-    the month before.
-12. While the server is running and its store is well, a client that keeps reading gets every reply
-    that it's owed, however busy the others are.
-13. Sending a waiting record again, however often, never costs me its answer or its place on my
+10. My call is paid for only by its own month's minutes and, if they roll over, those of the month
+    before. A family that has never had `rollover_from` has just each month's own.
+11. Sending a waiting record again, however often, never costs me its answer or its place on my
     `still_waiting` list.
+12. While the server is running and its store is well, a client that reads as fast as README.md asks
+    gets every reply that it's owed, however busy the others are.
 
 ## Other rules
-- A family is known only by its name. A renamed one is a new family, and a name that's used again is
-  the old one.
-- Numbers count each family's records, from 1.
-- Included minutes are for a calendar month. A call's month is the one in which it began, however
-  late its record comes.
-- A second is used once, and rolled-over seconds go first, even if a late record is then charged. So
-  if a February call has used January's last minutes, a January call with a higher number pays, even
-  while February's own are unused.
-- From a family's `rollover_from` on, what a month leaves unused can pay for the next month's calls,
-  and then lapses. A call uses those seconds first. A month with no calls rolls over whole, and
-  nothing waits for an invoice or for today's date.
-- `included_seconds` counts both kinds. So does `allowance_left`, which is the seconds that another
-  call in that month could use.
-- Each month has the minutes that the loaded plan gives, less those that have been used. A second
-  stays used, in the month that it came from, even if `rollover_from` is changed or removed.
-- Minutes that were used before there was rollover count as their own month's.
-- A `rollover_from` that isn't a real `YYYY-MM`, even `null`, stops the server from starting.
-- A call that's split is rounded once, as a whole. The added seconds cost the rate of its last one.
-- A record that no prefix matches takes its turn, and is unrated. One that's refused leaves a gap.
-- If a family leaves the plan, its waiting records go on waiting, since the record that would fill
-  their gap is refused. To bill them, put the family back.
-- A waiting record can't be withdrawn. So one with a mistyped, far too high number waits for good,
-  is listed at each shutdown, and takes up a place in the quotas.
-- Included minutes are used in billed seconds, and pay for the start of a call.
-- A call of 0 seconds is free. A fraction of a second in `start` is ignored in pricing.
+These are the ones that neither SPEC.md nor README.md gives.
+
+### Records
+- Phone numbers are 1 to 32 digits, with no `+`. A family's name is 1 to 64 letters, digits, `-` or
+  `_`, and a destination's has at most 256 bytes. A call starts in the years 1970 to 9998.
+- A record is the same one if its six fields have the same values. Other fields are ignored. `start`
+  is compared as an instant, with its fraction of a second and without its offset.
+- A record's family and line are checked when it first arrives, and it's priced by the plan that's
+  loaded when its turn comes. One that's refused leaves a gap. So if a family leaves the plan, its
+  waiting records go on waiting until it's put back.
+- An unrated answer is final. To price that call after its prefix is added, send it under a new
+  number.
+- A family may have 10,000 records waiting, and the server a million. A record that fills a gap is
+  never refused for that. A waiting record can't be withdrawn, so one with a mistyped, far too high
+  number takes up a place for good, and is listed at each shutdown.
+- Answers and invoices are kept for good.
+
+### Prices and minutes
 - Peak hours and months go by the plan's time zone, whatever offset `start` is written with. The
   zones' rules are built in, so a change in the law needs a new build.
 - Peak hours are one stretch within a day, the same on each listed day. An `until` of 00:00 is the
   end of the day.
-- A record is priced by the plan that's loaded when its turn comes. Its family and line are checked
-  when it arrives. If a family's minutes are cut to less than it has used of a month's, that month
-  has none left, and takes none from another.
-- An unrated answer is final. To price that call after its prefix is added, send it under a new
-  number.
-- A record is the same one if its six fields have the same values. Other fields are ignored. `start`
-  is compared as an instant, with its fraction of a second and without its offset.
-- Phone numbers are 1 to 32 digits, with no `+`. A family's name is 1 to 64 letters, digits, `-` or
-  `_`. A destination's has at most 256 bytes. A call starts in the years 1970 to 9998.
-- A family may have 10,000 records waiting, and the server a million. A record that fills a gap is
-  never refused for that.
-- Answers and invoices are kept for good.
-- An invoice covers each answered record that no invoice has covered yet, and whose month is that
-  one or earlier. It may be empty, and never waits for a gap. Months may be invoiced in any order,
-  whatever today's date.
-- A record's month is fixed when it's answered, priced or unrated, even if the time zone changes.
-- An invoice asks for whole hundredths, and the rest goes to the family's next one to be issued.
+- A call of 0 seconds is free. A fraction of a second in `start` is ignored in pricing.
+- A call that's split is rounded once, as a whole. The added seconds cost the rate of its last one.
+  Each item's charge is rounded down to 0.0001.
+- A call's month is the calendar month in which it began, however late its record comes. That's
+  fixed when it's answered, priced or unrated, even if the time zone changes.
+- Included minutes are used in billed seconds, and pay for the start of a call.
+- A second stays used, in the month that it came from, whatever the plan says later. If a family's
+  minutes are cut to less than it has used of a month's, that month has none left, and takes none
+  from another. And if a February call has used January's last minutes, a January call with a higher
+  number pays, even while February's own are unused.
+
+### Invoices
+- An invoice may be empty, and never waits for a gap. Months may be invoiced in any order, whatever
+  today's date.
+- Lines and families that have left the plan are still invoiced, and such a family has no allowance
+  left.
 - An invoice or a draft is drawn up in one step. Pricing pauses meanwhile, for about two seconds per
   million records that the family has uninvoiced. One whose ranges pass the store's 64 MiB for a
   change can't be issued, and nor can one for over 922 trillion. The connection then ends, and
   nothing of that change is saved.
-- A draft saves nothing. Any request for a month that's been invoiced gets that invoice, whole.
-- Lines and families that have left the plan are still invoiced, and such a family has no allowance
-  left. A request is refused only if its family isn't in the plan, and has no saved record or invoice.
-- A request takes effect after all that was sent before it on its connection, and before all that
-  was sent after it. Requests get their replies in order, malformed ones included.
-- Answers that were saved before there were invoices are all yet to be invoiced.
-- A line may have 4,096 bytes, and has 30 seconds to arrive. One that doesn't begin with `{`, even
-  an empty one, closes the connection.
+- A malformed request gets its reply in order among the connection's other requests.
+
+### Connections
+- A line may have 4,096 bytes, and has 30 seconds to arrive. It has to begin with `{`, after any
+  spaces or tabs. One that doesn't, even an empty one, closes the connection.
 - A connection is closed after ten silent minutes, unless it's owed an answer.
-- A client may send 32 MB ahead of the replies that it has read. It's dropped if it reads nothing
-  for a minute while replies are backed up.
-- Connections get ten seconds to finish at a shutdown, and records and requests are taken for about
-  the first three. Later ones aren't saved, answered or listed. The server then waits for its list
-  to be read.
-- After those three seconds, an answer that's owed more than once is sent once, and its repeats
-  follow the client's other answers and its list, for as long as the shutdown lasts.
-- A client that's slow to read its `still_waiting` list gets up to five seconds more of a shutdown.
-- A shutdown doesn't wait longer for a stalled disk, and lists what's synced by then. The list may
-  miss the effect of a last batch, which no client has heard about.
-- A client's `still_waiting` list is true when it begins. Another client may fill a gap later in
-  the same shutdown, and the operator's list then leaves that record out.
+- A client may send 32 MB ahead of the replies that it has read. If it's seen to read nothing for a
+  minute while its replies are backed up, it's dropped with no `closing`. TCP reports reading only
+  in steps, so that can happen to one that reads more slowly than README.md asks.
+
+### Shutdowns
+- Connections get ten seconds to finish, and up to five more if a client is slow to read its
+  `still_waiting` list. Once records and requests are no longer taken, later ones aren't saved,
+  answered or listed, and each answer that's owed is sent just once at first. Its repeats follow the
+  client's other answers and its list, for as long as the shutdown lasts.
+- A client's list is true when it begins. Another client may then fill a gap, and the operator's
+  list leaves that record out. The server waits for the operator's list to be read, but no longer
+  for a stalled disk. So that list has what's synced by then, and may miss the effect of a last
+  batch, which no client has heard about.

@@ -57,10 +57,10 @@ and nothing waits for an invoice or for today's date. In replies, `included_seco
 `allowance_left` count both kinds. A second is used only once, so a late record gets just what the
 next month's calls have left of its month's minutes.
 
-The setting has to be a real `YYYY-MM`, or the server doesn't start. It may be added, changed or
-removed at a restart, which changes no answer or invoice that's been saved. Data from before there
-was rollover opens as it is, and its minutes count as their own month's. Once a call has used
-rolled-over seconds, an older build refuses the data.
+The setting has to be a real `YYYY-MM`, and not `null`, or the server doesn't start. It may be added,
+changed or removed at a restart, which changes no answer or invoice that's been saved. Data from
+before there was rollover opens as it is, and its minutes count as their own month's. Once a call
+has used rolled-over seconds, an older build refuses the data.
 
 ## The protocol
 Each line is one JSON object. A client sends records with the six fields above. `number` counts each
@@ -117,7 +117,8 @@ Requests share a connection with records, and take effect in the order that all 
 one reply, in order among the connection's requests. A request's time grows with what its family has
 yet to be invoiced for, and not with what's been invoiced.
 
-Data from before there were invoices opens as it is. Once one is issued, an older build refuses it.
+Data from before there were invoices opens as it is, with all of its answers yet to be invoiced. Once
+one is issued, an older build refuses it.
 
 ## What's proved
 Each new answer or invoice goes by the plan that's loaded at the time, even for past months. So
