@@ -1,6 +1,6 @@
 // Knows what each connection is owed, and wakes it when an answer is ready. It follows the turns
 // that move once for them all, so a connection looks only at the families where it has news.
-import ./owed { Debt, Owed, is_each_family_in_order, times_in }
+import ./owed { OwedAnswer, Owed, is_each_family_in_order, times_in }
 import ./records { FamilyName, RecordId, RecordNumber }
 import ./state { State }
 import ./watchers { ClientId, Watchers }
@@ -184,10 +184,10 @@ pub fn Roster.take_answered(
   client: ClientId,
   state: Frozen<State>,
   limit: Size,
-) -> List<Debt> {
+) -> List<OwedAnswer> {
   // An answer is handed over only when it's ready, and as often as it was owed. The rest are still
   // owed, and so is all that other clients were.
-  claim every debt in result { debt.id.1 < state.next_number(debt.id.0) }
+  claim every answer in result { answer.id.1 < state.next_number(answer.id.0) }
   claim every to: ClientId, id: RecordId {
     @times(to, id) + (if to == client { times_in(result, id) } else { 0 })
       == (old self).times(to, id)
@@ -201,21 +201,23 @@ pub fn Roster.take_answered(
 
   // Each family's are in order, and come before any of that family's that are left.
   claim is_each_family_in_order(result)
-  claim every debt in result, number in 1..=debt.id.1 { @times(client, (debt.id.0, number)) == 0 }
+  claim every answer in result, number in 1..=answer.id.1 {
+    @times(client, (answer.id.0, number)) == 0
+  }
 
   claim @has_seen(old self, state)
 
   @catch_up(state)
-  var answered = List<Debt>()
+  var answered = List<OwedAnswer>()
   edit entry = @entries.get(client) else return answered
   while answered.size < limit and entry.news.first() is some(family) {
     invariant is_each_family_in_order(answered)
-    invariant every debt in answered, number: RecordNumber {
-      number > debt.id.1 or entry.owed.times((debt.id.0, number)) == 0
+    invariant every answer in answered, number: RecordNumber {
+      number > answer.id.1 or entry.owed.times((answer.id.0, number)) == 0
     }
 
-    if entry.owed.take_first_below(family, state.next_number(family)) is some(debt) {
-      answered.push(debt)
+    if entry.owed.take_first_below(family, state.next_number(family)) is some(answer) {
+      answered.push(answer)
       continue
     }
 

@@ -39,12 +39,13 @@ test "clients get what a plain list says that they're owed, and leave nothing be
         }
         :collect(client, limit) => {
           ready = Set.of(owed[client].filter(id => is_ready(id)))
-          debts = latest.peek(state => roster.take_answered(clients[client], state, limit))
-          expect debts.size == min(ready.size, limit)
-          for debt in debts {
-            expect ready.has(debt.id) and debt.times == owed[client].count(id => id == debt.id)
-            expect owed[client].all(id => id.0 != debt.id.0 or id.1 >= debt.id.1)
-            owed[client].retain(id => id != debt.id)
+          answers = latest.peek(state => roster.take_answered(clients[client], state, limit))
+          expect answers.size == min(ready.size, limit)
+          for answer in answers {
+            expect ready.has(answer.id)
+              and answer.times == owed[client].count(id => id == answer.id)
+            expect owed[client].all(id => id.0 != answer.id.0 or id.1 >= answer.id.1)
+            owed[client].retain(id => id != answer.id)
           }
         }
         :hang_up(client) => {

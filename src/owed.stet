@@ -4,7 +4,7 @@ import sorted { SortedMap }
 import ./records { FamilyName, RecordId, RecordNumber }
 
 pub type Times = Int where it >= 1
-pub data Debt { id: RecordId, times: Times }
+pub data OwedAnswer { id: RecordId, times: Times }
 
 // A family is removed once nothing is owed for it.
 pub type Owed { numbers: Map<FamilyName, SortedMap<RecordNumber, Times>> = Map() }
@@ -83,12 +83,12 @@ pub fn Owed.first(self, family: FamilyName) -> RecordNumber? {
 }
 
 // Removes all that's owed for a family's lowest number, if that's below `turn`.
-pub fn Owed.take_first_below(edit self, family: FamilyName, turn: RecordNumber) -> Debt? {
+pub fn Owed.take_first_below(edit self, family: FamilyName, turn: RecordNumber) -> OwedAnswer? {
   claim match result {
-    some(debt) => debt.id.0 == family
-      and debt.id.1 < turn
-      and debt.times == (old self).times(debt.id)
-      and every number in 1..debt.id.1 { (old self).times((family, number)) == 0 }
+    some(answer) => answer.id.0 == family
+      and answer.id.1 < turn
+      and answer.times == (old self).times(answer.id)
+      and every number in 1..answer.id.1 { (old self).times((family, number)) == 0 }
     none => every number in 1..turn { (old self).times((family, number)) == 0 }
   }
 
@@ -100,7 +100,7 @@ pub fn Owed.take_first_below(edit self, family: FamilyName, turn: RecordNumber) 
   if (try numbers.first()).key >= turn { return none }
   first = try numbers.pop_first()
   if numbers.is_empty() { _ = @numbers.swap_remove(family) }
-  Debt { id: (family, first.key), times: first.value }
+  OwedAnswer { id: (family, first.key), times: first.value }
 }
 
 pub fn Owed.families(self) -> Set<FamilyName> {
@@ -109,13 +109,13 @@ pub fn Owed.families(self) -> Set<FamilyName> {
   Set.of(@numbers.keys())
 }
 
-// How many answers to this record are among `debts`.
-pub spec fn times_in(debts: [Debt], id: RecordId) -> Int {
-  debts.sum(debt => if debt.id == id { debt.times } else { 0 })
+// How many answers to this record are among `answers`.
+pub spec fn times_in(answers: [OwedAnswer], id: RecordId) -> Int {
+  answers.sum(answer => if answer.id == id { answer.times } else { 0 })
 }
 
-pub spec fn is_each_family_in_order(debts: [Debt]) -> Bool {
-  every later in 0..debts.size, i in 0..later {
-    debts[i].id.0 != debts[later].id.0 or debts[i].id.1 < debts[later].id.1
+pub spec fn is_each_family_in_order(answers: [OwedAnswer]) -> Bool {
+  every later in 0..answers.size, i in 0..later {
+    answers[i].id.0 != answers[later].id.0 or answers[i].id.1 < answers[later].id.1
   }
 }
