@@ -1,5 +1,6 @@
 // Knows what each connection is owed, and wakes it when an answer is ready. It follows the turns
 // that move once for them all, so a connection looks only at the families where it has news.
+import ./latest
 import ./owed { OwedAnswer, Owed, is_each_family_in_order, times_in }
 import ./records { FamilyName, RecordId, RecordNumber }
 import ./state { State }
@@ -16,6 +17,9 @@ pub shared port Lookout = Roster {
 }
 
 default Lookout = Roster()
+
+// Wakes each connection that's owed an answer which has become ready.
+pub fn wake_for_answers() { latest.peek(state => Lookout.catch_up(state)) }
 
 // `news` has the families in which an answer may be ready.
 data Entry { owed: Owed = Owed(), news: Deque<FamilyName> = Deque() }
