@@ -40,7 +40,7 @@ pub fn Batch.read(
         if submission is :request(_) { last_request = batch.submissions.size }
       }
       :malformed(problem) => {
-        complaint = protocol.malformed(input_line, problem).line()
+        complaint = protocol.malformed(input_line, problem)
         batch.complaints.get_or_insert(last_request, "").add(complaint)
       }
       :foreign => batch.is_foreign = true
@@ -63,8 +63,8 @@ pub fn Batch.submit(self, edit connection: listener.Connection, plan: Plan, clie
     wake_for_answers()
 
     var replies = ""
-    for index, outcome in outcomes {
-      if first_reply(rest[index], outcome, client) is some(reply) { replies.add(reply.line()) }
+    for outcome in outcomes {
+      if first_reply(outcome, client) is some(reply) { replies.add(reply) }
 
       done += 1
       replies.add(@complaints_after(done))
@@ -75,15 +75,15 @@ pub fn Batch.submit(self, edit connection: listener.Connection, plan: Plan, clie
 }
 
 // A record that's accepted is owed its answer, and needs no other reply unless it has to wait.
-fn first_reply(sent: Submission, outcome: Outcome, client: ClientId) -> protocol.Reply? {
-  match (sent, outcome) {
-    (:request(request), :statement(statement)) => protocol.statement(request, statement)
-    (:record(record), :refused(reason)) => protocol.refused(record, reason)
-    (:record(record), :accepted) => {
-      Lookout.add(client, record.id())
-      missing = latest.peek(state => state.next_number(record.family))
-      if missing < record.number { protocol.waiting(record.id(), missing) } else { none }
+fn first_reply(outcome: Outcome, client: ClientId) -> Text? {
+  match outcome {
+    :accepted(id) => {
+      Lookout.add(client, id)
+      missing = latest.peek(state => state.next_number(id.0))
+      if missing < id.1 { protocol.waiting(id, missing) } else { none }
     }
-    else => panic("an outcome is of its submission's kind")
+    :record_refused(id, reason) => protocol.record_refused(id, reason)
+    :statement(shown) => protocol.statement(shown)
+    :request_refused(request) => protocol.request_refused(request)
   }
 }

@@ -106,7 +106,7 @@ fn still_waiting(client: ClientId, state: Frozen<State>) -> List<protocol.Waitin
 fn answer_lines(ready: [OwedAnswer]) -> List<Text> {
   latest.read(state => ready.map(owed => {
     answer = state.answer(owed.id) else panic("a record whose turn has passed has an answer")
-    protocol.answered(answer).line()
+    protocol.answered(answer)
   }))
 }
 

@@ -12,19 +12,19 @@ data Account {
 // Records that follow each other and share a month. An earlier month's invoice needn't read them.
 data Run { first: RecordNumber, last: RecordNumber, month: time.YearMonth }
 
-// The reply to a request.
-pub type Statement = invoice(Invoice) | draft(Invoice) | unknown_family
+// What a request is shown: an invoice that's been issued, or a draft of one.
+pub type Statement = invoice(Invoice) | draft(Invoice)
 
 // How many ranges and lines it lists.
 fn Statement.size(self) -> Int {
   match self {
     :invoice(shown) | :draft(shown) => shown.priced.size + shown.unrated.size + shown.lines.size
-    :unknown_family => 0
   }
 }
 
-// Replies to a request, and saves the invoice if that issues one.
-pub fn State.ask(edit self, plan: Plan, request: Request) -> Statement {
+// Replies to a request, and saves the invoice if that issues one. Returns none if nothing is known
+// of its family.
+pub fn State.ask(edit self, plan: Plan, request: Request) -> Statement? {
   spec key = (request.family, request.month)
   spec was_valid = (old self).is_in_order() and (old self).books_balance()
 
@@ -36,34 +36,32 @@ pub fn State.ask(edit self, plan: Plan, request: Request) -> Statement {
     result == :invoice(issued) and identical(self, old self)
   }
 
-  claim if request.ask is :draft or result is :unknown_family { identical(self, old self) }
+  claim if request.ask is :draft or result is none { identical(self, old self) }
 
   // An invoice that's sent is saved, and no other is.
-  claim if result is :invoice(shown) { @invoices.row(key) == shown }
+  claim if result is some(:invoice(shown)) { @invoices.row(key) == shown }
   claim @invoices.differs_only_at(old @invoices, key)
 
   // A new month gets the right invoice, which is saved if that's what was asked for.
   claim if was_valid and (old @invoices).row(key) is none {
     match result {
-      :invoice(shown) => request.ask is :invoice
+      some(:invoice(shown)) => request.ask is :invoice
         and @has_issued(old self, shown)
         and (old self).is_invoice_for(plan, key.0, key.1, shown)
-      :draft(shown) =>
+      some(:draft(shown)) =>
         request.ask is :draft and (old self).is_invoice_for(plan, key.0, key.1, shown)
-      :unknown_family => true
+      none => true
     }
   }
 
   // It's refused just when nothing is known of its family.
-  claim if was_valid {
-    (result is :unknown_family) == (old self).is_stranger(plan, key.0)
-  }
+  claim if was_valid { (result is none) == (old self).is_stranger(plan, key.0) }
 
   claim if was_valid { @books_balance() }
 
   (name, month) = (request.family, request.month)
   if @invoices.get((name, month)) is some(issued) { return :invoice(issued) }
-  if not plan.families.has(name) and not @has_history(name) { return :unknown_family }
+  if not plan.families.has(name) and not @has_history(name) { return none }
 
   (invoice, account) = @draw_up(plan, name, month)
   if request.ask is :draft { return :draft(invoice) }

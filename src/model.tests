@@ -295,7 +295,7 @@ fn Stretch.json(self, deal: Deal) -> Text {
 }
 
 fn answer_line(state: State, sent: Record) -> Text? {
-  protocol.answered(try state.answer(sent.id())).line().trim_suffix("\n") + ""
+  protocol.answered(try state.answer(sent.id())).trim_suffix("\n") + ""
 }
 
 // `arrival` orders the records as they're sent, and `repeat` is when it's sent again.
@@ -324,7 +324,7 @@ test "in any order, batches and repeats, the answers are those of pricing in seq
   while done < queue.size {
     batch = queue[done..].first_items(batch_size).map(sent => Submission.record(sent))
     outcomes = state.submit_some(plan, batch, enough)
-    expect outcomes.all(outcome => outcome is :accepted)
+    expect outcomes.all(outcome => outcome is :accepted(_))
     done += outcomes.size
 
     // A record has its answer as soon as it and the earlier ones in its family have arrived.
@@ -379,9 +379,9 @@ test "among any records, in any batches, each request gets the model's reply" (
     for outcome in state.submit_some(plan, queue[done..].first_items(batch_size), enough) {
       match queue[done] {
         :record(sent) => expect answer_line(state, sent) == expected[done]
-        :request(request) => {
+        :request(_) => {
           :statement(statement) = outcome else panic("a request got no statement")
-          expect protocol.statement(request, statement).line() == "{expected[done]}\n"
+          expect protocol.statement(statement) == "{expected[done]}\n"
         }
       }
 

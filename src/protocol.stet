@@ -12,39 +12,33 @@ pub type Input =
   | malformed(error: Text)  // It's a JSON object, but isn't a valid record or request.
   | foreign                 // The client may be speaking some other protocol.
 
-pub type Reply =
+type RecordReply =
   | priced(Priced)
   | unrated(Unrated)
   | waiting(Waiting)
   | still_waiting(Waiting)
-  | invoice(Invoice)
-  | draft(Invoice)
-  | refused(Refused)
-  | malformed(Malformed)
-  | closing(Closing)
+  | refused(RefusedRecord)
 
-pub Reply is Json { tag = :member("status") }
+type RequestReply = invoice(Invoice) | draft(Invoice) | refused(RefusedRequest)
+type ConnectionReply = malformed(Malformed) | closing(Closing)
 
-pub data Priced {
+RecordReply is Json { tag = :member("status") }
+RequestReply is Json { tag = :member("status") }
+ConnectionReply is Json { tag = :member("status") }
+
+data Priced {
   family: FamilyName,
   number: RecordNumber,
   month: time.YearMonth,
   bill: format.Flat<Bill>,
 }
 
-pub data Unrated { family: FamilyName, number: RecordNumber }
+data Unrated { family: FamilyName, number: RecordNumber }
 pub data Waiting { family: FamilyName, number: RecordNumber, missing: RecordNumber }
-
-// A record is named by its number, and a request by its month.
-pub data Refused {
-  family: FamilyName,
-  number: RecordNumber? = none,
-  month: time.YearMonth? = none,
-  reason: Refusal,
-}
-
-pub data Malformed { input_line: Int, error: Text }
-pub data Closing { reason: ClosingReason }
+data RefusedRecord { family: FamilyName, number: RecordNumber, reason: Refusal }
+data RefusedRequest { family: FamilyName, month: time.YearMonth, reason: Refusal }
+data Malformed { input_line: Int, error: Text }
+data Closing { reason: ClosingReason }
 
 pub type ClosingReason =
   | not_json
@@ -77,16 +71,18 @@ fn has_ask(line: [u8]) -> Bool {
   fields.root().get("ask") is not none
 }
 
-pub fn Reply.line(self) -> Text { "{json.encode(self)}\n" }
+// Each reply below is returned as its line, ready to send.
+fn line_of<T: Json>(reply: T) -> Text { "{json.encode(reply)}\n" }
 
-pub fn answered(answer: Answer) -> Reply {
+pub fn answered(answer: Answer) -> Text {
   (family, number) = answer.record.id()
-  bill = answer.bill else return :unrated(Unrated { family, number })
-  :priced(Priced { family, number, month: answer.month, bill: format.Flat { value: bill } })
+  bill = answer.bill else return line_of(RecordReply.unrated(Unrated { family, number }))
+  priced = Priced { family, number, month: answer.month, bill: format.Flat { value: bill } }
+  line_of(RecordReply.priced(priced))
 }
 
-pub fn waiting(id: RecordId, missing: RecordNumber) -> Reply {
-  :waiting(Waiting { family: id.0, number: id.1, missing })
+pub fn waiting(id: RecordId, missing: RecordNumber) -> Text {
+  line_of(RecordReply.waiting(Waiting { family: id.0, number: id.1, missing }))
 }
 
 // The last that's said of these records, when a connection or the server ends before their turn.
@@ -102,24 +98,29 @@ pub fn still_waiting(state: State, take ids: List<RecordId>) -> List<Waiting> {
 }
 
 pub fn still_waiting_lines(list: [Waiting]) -> Text {
-  list.map(record => Reply.still_waiting(record).line()).join("")
+  list.map(record => line_of(RecordReply.still_waiting(record))).join("")
 }
 
-pub fn refused(record: Record, reason: Refusal) -> Reply {
-  :refused(Refused { family: record.family, number: record.number, reason })
+pub fn record_refused(id: RecordId, reason: Refusal) -> Text {
+  line_of(RecordReply.refused(RefusedRecord { family: id.0, number: id.1, reason }))
 }
 
-pub fn statement(request: Request, outcome: Statement) -> Reply {
-  match outcome {
-    :invoice(issued) => :invoice(issued)
-    :draft(draft) => :draft(draft)
-    :unknown_family =>
-      :refused(Refused { family: request.family, month: request.month, reason: :unknown_family })
+pub fn statement(shown: Statement) -> Text {
+  match shown {
+    :invoice(issued) => line_of(RequestReply.invoice(issued))
+    :draft(draft) => line_of(RequestReply.draft(draft))
   }
 }
 
-pub fn malformed(input_line: Int, problem: Str) -> Reply {
-  :malformed(Malformed { input_line, error: problem })
+pub fn request_refused(request: Request) -> Text {
+  refused = RefusedRequest { family: request.family, month: request.month, reason: :unknown_family }
+  line_of(RequestReply.refused(refused))
 }
 
-pub fn closing(reason: ClosingReason) -> Reply { :closing(Closing { reason }) }
+pub fn malformed(input_line: Int, problem: Str) -> Text {
+  line_of(ConnectionReply.malformed(Malformed { input_line, error: problem }))
+}
+
+pub fn closing(reason: ClosingReason) -> Text {
+  line_of(ConnectionReply.closing(Closing { reason }))
+}

@@ -54,9 +54,15 @@ pub type Refusal =
   | unknown_line      // The line isn't one of that family's.
   | too_many_waiting  // It would have to wait, and a quota is full.
 
-// What a client can send, and what becomes of it.
+// What a client can send.
 pub type Submission = record(Record) | request(Request)
-pub type Outcome = accepted | refused(Refusal) | statement(Statement)
+
+// What became of a submission, with all that its reply needs.
+pub type Outcome =
+  | accepted(RecordId)
+  | record_refused(RecordId, Refusal)
+  | statement(Statement)
+  | request_refused(Request)  // Nothing is known of its family.
 
 pub State is store.Tables
 
@@ -181,14 +187,21 @@ pub fn State.submit_some(
       :record(record) => {
         refusal = @submit(plan, record)
         prove if was_balanced { @books_balance() } by { pricing_keeps_books(before, self) }
-        outcomes.push(if refusal is some(reason) { :refused(reason) } else { :accepted })
+        outcomes.push(match refusal {
+          none => :accepted(record.id())
+          some(reason) => :record_refused(record.id(), reason)
+        })
       }
       :request(request) => {
         request_work += @work_for(request.family, request.month)
         statement = @ask(plan, request)
         prove if was_valid { @is_valid() } by { past_is_fixed(before, self) }
-        request_work += statement.size()
-        outcomes.push(:statement(statement))
+        if statement is some(shown) {
+          request_work += shown.size()
+          outcomes.push(:statement(shown))
+        } else {
+          outcomes.push(:request_refused(request))
+        }
       }
     }
 

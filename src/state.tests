@@ -76,10 +76,10 @@ test "a batch stops once enough waiting records have been priced" {
   var state = State {}
   early = [record("smith", 2, 1), record("smith", 3, 1), record("jones", 2, 1)]
   expect state.submit_some(plan, early.map(each => Submission.record(each)), enough: 2)
-    == [:accepted, :accepted, :accepted]
+    == early.map(each => Outcome.accepted(each.id()))
 
   fillers = [Submission.record(record("smith", 1, 1)), :record(record("jones", 1, 1))]
-  expect state.submit_some(plan, fillers, enough: 2) == [:accepted]
+  expect state.submit_some(plan, fillers, enough: 2) == [:accepted(("smith", 1))]
   expect state.next_number("smith") == 4 and state.next_number("jones") == 1
 }
 
@@ -120,7 +120,7 @@ test "the rules refuse to answer out of turn, or to drop a waiting record" {
 const february = time.YearMonth { year: 2027, month: 2 }
 
 fn issue(edit state: State, family: FamilyName, month: time.YearMonth) -> Invoice {
-  :invoice(issued) = state.ask(sample_plan(), Request { ask: :invoice, family, month })
+  some(:invoice(issued)) = state.ask(sample_plan(), Request { ask: :invoice, family, month })
     else panic("it wasn't issued")
   issued
 }
@@ -168,7 +168,7 @@ test "a family that left the plan is known by an answer, a waiting record or an 
   request = Request { ask: :draft, family: "smith", month: february }
   var state = State {}
   _ = state.ask(sample_plan(), request)
-  expect state.ask(without, request) is :unknown_family
+  expect state.ask(without, request) is none
 
   match each("answer", "waiting", "invoice") {
     "answer" => _ = state.submit(sample_plan(), record("smith", 1, 0))
@@ -176,7 +176,7 @@ test "a family that left the plan is known by an answer, a waiting record or an 
     else => _ = issue(edit state, "smith", january)
   }
 
-  expect state.ask(without, request) is :draft(draft) and draft.allowance_left == 0
+  expect state.ask(without, request) is some(:draft(draft)) and draft.allowance_left == 0
 }
 
 test "the rules refuse to change an invoice, or to lose what's carried forward" {
@@ -223,7 +223,7 @@ fn call_in(edit state: State, plan: Plan, month: Str, seconds: CallSeconds) -> S
 fn left_in(edit state: State, plan: Plan, months: Str) -> List<Size> {
   months.words().map(text => {
     month = time.YearMonth.parse(text) else panic("bad month")
-    :draft(draft) =
+    some(:draft(draft)) =
       state.ask(plan, Request { ask: :draft, family: "smith", month }) else panic("it got no draft")
     draft.allowance_left
   })

@@ -112,16 +112,19 @@ spec fn State.took_in(
   outcomes.size <= batch.size
     and (every i in 0..outcomes.size {
       match (batch[i], outcomes[i]) {
-        (:record(record), :accepted) => @bears_out(earlier, plan, record, none)
-        (:record(record), :refused(reason)) => @bears_out(earlier, plan, record, reason)
+        (:record(record), :accepted(id)) =>
+          id == record.id() and @bears_out(earlier, plan, record, none)
+        (:record(record), :record_refused(id, reason)) =>
+          id == record.id() and @bears_out(earlier, plan, record, reason)
         (:request(_), :statement(_)) => true
+        (:request(request), :request_refused(refused)) => refused == request
         else => false
       }
     })
     and every id: RecordId {
       @known(id) == earlier.known(id)
         or (earlier.known(id) is none and any i in 0..outcomes.size {
-          outcomes[i] is :accepted and batch[i] is :record(record) and record.id() == id
+          outcomes[i] is :accepted(_) and batch[i] is :record(record) and record.id() == id
         })
     }
 }

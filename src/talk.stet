@@ -29,7 +29,7 @@ pub fn handle_connection(edit connection: listener.Connection, plan: Plan) {
     ClosingReason.store_down
   }
 
-  wire.send(edit connection, protocol.closing(reason).line())
+  wire.send(edit connection, protocol.closing(reason))
 }
 
 fn serve(edit connection: listener.Connection, plan: Plan) -> ClosingReason {
@@ -103,5 +103,5 @@ pub fn send_goodbye(socket: net.Conn, end: listener.EndReason) {
     :stopped(_) | :closed | :aborted => return
   }
 
-  _ = Net.write(socket, protocol.closing(reason).line())
+  _ = Net.write(socket, protocol.closing(reason))
 }
