@@ -6,6 +6,7 @@ import ./latest
 import ./lookout { Lookout, wake_for_answers }
 import ./plan { Plan }
 import ./protocol
+import ./records { RecordId }
 import ./shutdown
 import ./state { Outcome, Submission, database }
 import ./watchers { ClientId }
@@ -15,14 +16,13 @@ const max_batch_size = 500
 
 pub type Batch {
   submissions: List<Submission> = [],
+  reply_queue: Deque<QueuedReply> = Deque(),
   pub readonly is_foreign: Bool = false,  // Whether it ended at a line that isn't JSON.
-
-  // The replies to the malformed lines, by how many submissions to deal with first. Such a line may
-  // be a request, so its reply follows that of the last request before it.
-  complaints: Map<Int, Text> = Map(),
 }
 
-fn Batch.complaints_after(self, count: Int) -> Str { @complaints.get(count) else "" }
+// Requests get their replies in the order that they were sent. A malformed line may have been meant
+// as a request, so its reply queues among theirs.
+type QueuedReply = request | malformed(reply: Text)
 
 // Parses `first`, and the whole lines that have already arrived after it.
 pub fn Batch.read(
@@ -30,60 +30,80 @@ pub fn Batch.read(
   take first: List<u8>,
   edit input_line: Int,
 ) -> Batch {
-  var batch = Batch {}, line = first, last_request = 0
+  var batch = Batch {}, line = first
   last_line = input_line + max_batch_size
   loop {
     input_line += 1
-    match protocol.parse(line) {
-      :valid(submission) => {
-        batch.submissions.push(submission)
-        if submission is :request(_) { last_request = batch.submissions.size }
-      }
-      :malformed(problem) => {
-        complaint = protocol.malformed(input_line, problem)
-        batch.complaints.get_or_insert(last_request, "").add(complaint)
-      }
-      :foreign => batch.is_foreign = true
-    }
-
+    batch.add(line, input_line)
     if batch.is_foreign or input_line == last_line or not wire.has_line(connection) { return batch }
     line = wire.read_line(edit connection)
   }
 }
 
+fn Batch.add(edit self, line: [u8], input_line: Int) {
+  match protocol.parse(line) {
+    :valid(submission) => {
+      if submission is :request(_) { @reply_queue.push_back(:request) }
+      @submissions.push(submission)
+    }
+    :malformed(problem) =>
+      @reply_queue.push_back(:malformed(protocol.malformed(input_line, problem)))
+    :foreign => @is_foreign = true
+  }
+}
+
 // Saves the batch, replies to its requests, and says which records were refused or have to wait.
-pub fn Batch.submit(self, edit connection: listener.Connection, plan: Plan, client: ClientId) {
-  wire.send(edit connection, @complaints_after(0))
+pub fn Batch.submit(edit self, edit connection: listener.Connection, plan: Plan, client: ClientId) {
+  wire.send(edit connection, @take_malformed())
 
   var done = 0
   while done < @submissions.size {
     shutdown.check_intake()
-    rest = @submissions[done..]
-    outcomes = database.change(rules.no_caller(), (state, _) => state.submit_some(plan, rest))
-    wake_for_answers()
+    outcomes = save_some(plan, @submissions[done..])
+    done += outcomes.size
 
     var replies = ""
     for outcome in outcomes {
-      if first_reply(outcome, client) is some(reply) { replies.add(reply) }
-
-      done += 1
-      replies.add(@complaints_after(done))
+      match outcome {
+        :accepted(id) => if owe_answer(client, id) is some(waiting) { replies.add(waiting) }
+        :record_refused(id, reason) => replies.add(protocol.record_refused(id, reason))
+        :statement(shown) => replies.add(@finish_request(protocol.statement(shown)))
+        :request_refused(request) => replies.add(@finish_request(protocol.request_refused(request)))
+      }
     }
 
     wire.send(edit connection, replies)
   }
 }
 
-// A record that's accepted is owed its answer, and needs no other reply unless it has to wait.
-fn first_reply(outcome: Outcome, client: ClientId) -> Text? {
-  match outcome {
-    :accepted(id) => {
-      Lookout.add(client, id)
-      missing = latest.peek(state => state.next_number(id.0))
-      if missing < id.1 { protocol.waiting(id, missing) } else { none }
-    }
-    :record_refused(id, reason) => protocol.record_refused(id, reason)
-    :statement(shown) => protocol.statement(shown)
-    :request_refused(request) => protocol.request_refused(request)
+// Saves one or more submissions from the start of these.
+fn save_some(plan: Plan, submissions: [Submission]) -> List<Outcome> {
+  outcomes = database.change(rules.no_caller(), (state, _) => state.submit_some(plan, submissions))
+  wake_for_answers()
+  outcomes
+}
+
+// Takes a request off the queue. Returns its reply, and then those that were queued behind it.
+fn Batch.finish_request(edit self, take reply: Text) -> Text {
+  _ = @reply_queue.pop_front()
+  reply + @take_malformed()
+}
+
+// Takes the replies that are ahead of the queue's first request.
+fn Batch.take_malformed(edit self) -> Text {
+  var replies = ""
+  while @reply_queue.first() is some(:malformed(reply)) {
+    replies.add(reply)
+    _ = @reply_queue.pop_front()
   }
+
+  replies
+}
+
+// Counts an accepted record's answer as owed. Returns the reply that says so if it has to wait.
+fn owe_answer(client: ClientId, id: RecordId) -> Text? {
+  Lookout.add(client, id)
+  (family, number) = id
+  missing = latest.peek(state => state.next_number(family))
+  if missing < number { protocol.waiting(id, missing) } else { none }
 }

@@ -176,6 +176,22 @@ test "requests get their replies in order, and so do malformed and refused ones"
   })
 }
 
+test "a malformed line's reply waits for the requests before it, and for no record" {
+  with_server(() => {
+    (bad, draft) = ("\{}\n", ask("draft", "smith", "2027-01"))
+    lines = [calls([:smith_2]), bad, draft, calls([:smith_3]), bad, bad, calls([:smith_4])]
+    expect pick(send("a", lines.join("")), "status number input_line") == [
+      "malformed 2",
+      "waiting 2",
+      "draft",
+      "malformed 5",
+      "malformed 6",
+      "waiting 3",
+      "waiting 4",
+    ]
+  })
+}
+
 test "a malformed request is told what's wrong with it as a request" {
   with_server(() => {
     month = each("2027-1", "2027-01-01", "27-01", "+027-01", "2027-13", "")

@@ -64,7 +64,7 @@ fn take_lines(edit connection: listener.Connection, plan: Plan, edit delivery: D
     delivery.send_answers(edit connection)
     first = read_line_or_answer(edit connection, delivery.client) else continue
     shutdown.check_intake()
-    batch = Batch.read(edit connection, first, edit input_line)
+    var batch = Batch.read(edit connection, first, edit input_line)
     batch.submit(edit connection, plan, delivery.client)
     if batch.is_foreign { return }
   }
