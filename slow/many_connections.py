@@ -5,15 +5,16 @@ import sys
 from pathlib import Path
 
 sys.path.append(str(Path(__file__).resolve().parent.parent / "test"))
-from harness import Server
+from harness import Server, plan_with
 
 FAMILIES = [f"f{family}" for family in range(2_000)]
+PLAN = plan_with(FAMILIES, included_minutes=5, rollover_from="2027-01")
 IN_ORDER = [(family, number) for number in range(1, 501) for family in FAMILIES[:1_000]]
 SHUFFLED = random.Random(1).sample(IN_ORDER, len(IN_ORDER))
 
 
 def seconds_for(ids, connections):
-    with Server(FAMILIES) as server:
+    with Server(PLAN) as server:
         seconds = server.feed(ids, connections)
         assert all(server.ask("draft", family)["charge"] == "49.5000" for family in FAMILIES[:1_000])
     return seconds

@@ -1,16 +1,17 @@
 #!/usr/bin/env python3
 """Has clients read long runs of replies slowly, while another sends a large feed. It takes 6 minutes."""
-import socket
 import sys
 import time
 from concurrent.futures import ThreadPoolExecutor
 from pathlib import Path
 
 sys.path.append(str(Path(__file__).resolve().parent.parent / "test"))
-from harness import Client, Server
+from harness import Client, Server, plan_with
 
 FAMILIES = [f"f{family}" for family in range(2_000)]
 OWED, FED = FAMILIES[:1_000], FAMILIES[1_000:]
+LISTED = [f"listed{family}" for family in range(10)]
+PLAN = plan_with(FAMILIES + LISTED, included_minutes=5, rollover_from="2027-01")
 LINES_A_SECOND = 300
 
 
@@ -31,23 +32,21 @@ def check_answers(client):
 
 
 def check_list(client, ids):
-    client.socket.shutdown(socket.SHUT_WR)
+    client.stop_sending()
     assert list(hear_slowly(client, len(ids))) == [
         {"status": "still_waiting", "family": family, "number": number, "missing": 1}
         for family, number in sorted(ids)]
     assert client.hear() is None
 
 
-listed = [(f"listed{family}", number) for family in range(10) for number in range(2, 10_002)]
-with Server(FAMILIES + [f"listed{family}" for family in range(10)]) as server, ThreadPoolExecutor() as pool:
+listed = [(family, number) for family in LISTED for number in range(2, 10_002)]
+with Server(PLAN) as server, ThreadPoolExecutor() as pool:
     reader, lister, feeder = Client(server), Client(server), Client(server)
-    reader.send(server.calls((family, number) for number in range(2, 102) for family in OWED))
-    reader.expect("waiting", 100_000)
-    lister.send(server.calls(listed))
-    lister.expect("waiting", len(listed))
+    reader.send_waiting([(family, number) for number in range(2, 102) for family in OWED])
+    lister.send_waiting(listed)
 
-    feeder.send(server.calls([(family, 1) for family in OWED]
-                             + [(family, number) for number in range(1, 801) for family in FED]))
+    feeder.send_in_background(server.calls(
+        [(family, 1) for family in OWED] + [(family, number) for number in range(1, 801) for family in FED]))
     others = [pool.submit(feeder.expect, "priced", 801_000), pool.submit(check_list, lister, listed)]
     try:
         check_answers(reader)
@@ -57,5 +56,5 @@ with Server(FAMILIES + [f"listed{family}" for family in range(10)]) as server, T
 
     for other in others:
         other.result()
-    reader.socket.shutdown(socket.SHUT_WR)
+    reader.stop_sending()
     assert reader.hear() is None

@@ -8,7 +8,7 @@ pair of runs that's over the limit is measured again.
 import random
 import resource
 
-from harness import Server
+from harness import Server, plan_with
 
 RECORDS = 100_000
 MAX_SLOWDOWN = 4
@@ -17,7 +17,7 @@ TRIES = 3
 
 def work_for(families, ids, connections):
     before = resource.getrusage(resource.RUSAGE_CHILDREN)
-    with Server(families) as server:
+    with Server(plan_with(families, included_minutes=5, rollover_from="2027-01")) as server:
         server.feed(ids, connections)
     return resource.getrusage(resource.RUSAGE_CHILDREN).ru_utime - before.ru_utime
 

@@ -1,4 +1,4 @@
-"""Starts the built server and talks to it, for the scripts here and in slow/ that load it heavily.
+"""Starts the built server and talks to it, for every script here and in slow/.
 
 The test runner sets PROGRAM and PORT. By hand, they're tmp/main and any free port.
 """
@@ -17,49 +17,80 @@ from pathlib import Path
 
 PROJECT = Path(__file__).resolve().parent.parent
 PROGRAM = os.environ.get("PROGRAM", PROJECT / "tmp" / "main")
-LINE = "447700900001"  # The first of smith's.
+PORT = int(os.environ.get("PORT", 0))
 SHUTDOWN = {"status": "closing", "reason": "shutdown"}
 
 # Some scripts open a thousand connections or more.
 resource.setrlimit(resource.RLIMIT_NOFILE, (resource.getrlimit(resource.RLIMIT_NOFILE)[1],) * 2)
 
 
-class Server:
-    """Has the example plan, and these families too, each with one line and five minutes."""
+def plan_with(families=(), **settings):
+    """The example plan, and these families too. Each has one line and these settings."""
+    plan = json.loads((PROJECT / "plan.json").read_text())
+    plan["families"] += [{"name": name, "included_minutes": 0, "lines": [str(line)], **settings}
+                         for line, name in enumerate(families)]
+    return plan
 
-    def __init__(self, families=(), **environment):
-        self.lines = {name: str(line) for line, name in enumerate(families)}
-        self.plan = json.loads((PROJECT / "plan.json").read_text())
-        self.plan["families"] += [
-            {"name": name, "included_minutes": 5, "rollover_from": "2027-01", "lines": [line]}
-            for name, line in self.lines.items()]
+
+def request(ask, family, month="2027-01"):
+    return json.dumps({"ask": ask, "family": family, "month": month}).encode() + b"\n"
+
+
+class Refused(Exception):
+    """The server didn't start, because of its plan or another setting."""
+
+
+class Server:
+    """Runs in a folder of its own. A second one at the same time needs another `port_offset`."""
+
+    def __init__(self, plan=None, port_offset=0, **environment):
+        self.plan = plan or plan_with()
+        self.first_lines = {family["name"]: family["lines"][0] for family in self.plan["families"]}
+        self.address = f"127.0.0.1:{PORT + port_offset if PORT else 0}"
         self.environment = {**os.environ, **environment}
 
     def __enter__(self):
         self.folder = tempfile.TemporaryDirectory()
         Path(self.folder.name, "plan.json").write_text(json.dumps(self.plan))
-        self.process = subprocess.Popen(
-            [PROGRAM, "--listen", f"127.0.0.1:{os.environ.get('PORT', 0)}", "--plan", "plan.json"],
-            cwd=self.folder.name, env=self.environment, stdout=subprocess.PIPE, text=True)
-        self.port = int(self.process.stdout.readline().rsplit(":", 1)[1])
+        self.start()
         return self
 
     def __exit__(self, *_):
-        self.process.kill()
-        self.process.wait()
+        self.kill()
         self.folder.cleanup()
 
-    def calls(self, ids):
-        """The lines for these (family, number) pairs. Each is a minute's call, at 0.1000 a minute."""
-        return "".join(
-            f'{{"family":"{family}","number":{number},"line":"{self.lines.get(family, LINE)}",'
-            '"dialed":"447700900123","start":"2027-01-08T12:00:00Z","seconds":60}\n'
-            for family, number in ids).encode()
+    def start(self):
+        self.process = subprocess.Popen(
+            [PROGRAM, "--listen", self.address, "--plan", "plan.json"],
+            cwd=self.folder.name, env=self.environment, stdout=subprocess.PIPE, text=True)
+        greeting = self.process.stdout.readline()
+        if not greeting.startswith("listening"):
+            assert self.process.wait() == 2
+            raise Refused
+        self.port = int(greeting.rsplit(":", 1)[1])
 
-    def ask(self, kind, family):
-        """Returns the reply to a request for January 2027."""
+    def kill(self):
+        self.process.kill()
+        self.process.wait()
+
+    def restart(self):
+        """Kills it, and starts it again on the same data."""
+        self.kill()
+        self.start()
+
+    def call(self, family, number, seconds=60, dialed="447700900123", start="2027-01-08T12:00:00Z"):
+        """A record's line. With these defaults, the example plan charges 0.1000 for it."""
+        return (f'{{"family":"{family}","number":{number},"line":"{self.first_lines[family]}",'
+                f'"dialed":"{dialed}","start":"{start}","seconds":{seconds}}}\n').encode()
+
+    def calls(self, ids):
+        """The lines for these (family, number) pairs."""
+        return b"".join(self.call(family, number) for family, number in ids)
+
+    def ask(self, kind, family, month="2027-01"):
+        """Returns the reply to a request, on a new connection."""
         with Client(self) as client:
-            client.send(json.dumps({"ask": kind, "family": family, "month": "2027-01"}).encode() + b"\n")
+            client.send(request(kind, family, month))
             return client.hear()
 
     def feed(self, ids, connections):
@@ -97,9 +128,9 @@ class Server:
 
 
 class Client:
-    def __init__(self, server):
+    def __init__(self, server, timeout=120):
         self.server = server
-        self.socket = socket.create_connection(("127.0.0.1", server.port), timeout=120)
+        self.socket = socket.create_connection(("127.0.0.1", server.port), timeout=timeout)
         self.replies = self.socket.makefile("rb")
 
     def __enter__(self):
@@ -109,8 +140,11 @@ class Client:
         self.replies.close()
         self.socket.close()
 
-    def send(self, lines, times=1):
-        """Sends in the background, as fast as the lines are taken."""
+    def send(self, lines):
+        self.socket.sendall(lines)
+
+    def send_in_background(self, lines, times=1):
+        """Sends as fast as the lines are taken, while the caller reads."""
         def send_all():
             with contextlib.suppress(OSError):  # The reader will find that replies are missing.
                 for _ in range(times):
@@ -119,16 +153,29 @@ class Client:
 
         threading.Thread(target=send_all, daemon=True).start()
 
+    def stop_sending(self):
+        self.socket.shutdown(socket.SHUT_WR)
+
     def hear(self):
-        """Returns the next reply, with any charge as text, or None at the connection's end."""
+        """Returns the next reply, with any money as text, or None at the connection's end."""
         line = self.replies.readline()
         return json.loads(line, parse_float=str) if line else None
+
+    def hear_all(self):
+        """Yields each reply until the connection ends."""
+        return iter(self.hear, None)
 
     def expect(self, status, count):
         start = f'{{"status":"{status}"'.encode()
         for done in range(count):
             line = self.replies.readline()
             assert line.startswith(start), f"after {done} of {count} {status}: {line}"
+
+    def expect_each(self, ids, status):
+        """Expects one reply with this status for each of these records, in any order."""
+        replies = [self.hear() for _ in ids]
+        heard = sorted((reply["status"], reply["family"], reply["number"]) for reply in replies)
+        assert heard == sorted((status, *id) for id in ids)
 
     def expect_answers(self, ids, times):
         """Expects each record's answer so many times over, and each family's in order."""
@@ -151,5 +198,5 @@ class Client:
             assert reply == {"status": "still_waiting", "family": family, "number": number, "missing": 1}, reply
 
     def send_waiting(self, ids, times=1):
-        self.send(self.server.calls(ids), times)
+        self.send_in_background(self.server.calls(ids), times)
         self.expect("waiting", len(ids) * times)

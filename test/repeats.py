@@ -5,14 +5,14 @@ The server has ample memory for the records, and too little to keep anything for
 """
 import contextlib
 import json
-import socket
 import time
 from concurrent.futures import ThreadPoolExecutor
 
-from harness import SHUTDOWN, Client, Server
+from harness import SHUTDOWN, Client, Server, plan_with
 
 SENDS = 500_000
 FAMILIES = [f"{family:064}" for family in range(1_000)]
+PLAN = plan_with(FAMILIES, included_minutes=5, rollover_from="2027-01")
 ONE_RECORD = [(FAMILIES[0], 2)]
 ONE_FAMILY = [(FAMILIES[0], number) for number in range(2, 1_002)]
 MANY_FAMILIES = [(family, number) for number in (3, 2) for family in FAMILIES]
@@ -29,16 +29,16 @@ def shut_down(server, client, ids, _times):
 
 
 def close_sending_side(_server, client, ids, _times):
-    client.socket.shutdown(socket.SHUT_WR)
+    client.stop_sending()
     client.expect_list(ids)
     assert client.hear() is None
 
 
 def fill_gaps(server, client, ids, times):
     filler = Client(server)
-    filler.send(server.calls(gaps(ids)))
+    filler.send_in_background(server.calls(gaps(ids)))
     client.expect_answers(ids, times)
-    client.socket.shutdown(socket.SHUT_WR)
+    client.stop_sending()
     assert client.hear() is None
 
 
@@ -46,7 +46,7 @@ def shut_down_while_answering(server, client, ids, _times):
     """The client reads too slowly for all its repeats to fit in a shutdown, which doesn't wait."""
     client.send_waiting([("smith", 2)])
     filler = Client(server)
-    filler.send(server.calls(gaps(ids)))
+    filler.send_in_background(server.calls(gaps(ids)))
     filler.expect("priced", len(gaps(ids)))
 
     server.process.terminate()
@@ -69,12 +69,12 @@ def shut_down_while_answering(server, client, ids, _times):
 for ending in (shut_down, close_sending_side, fill_gaps, shut_down_while_answering):
     for ids in (ONE_RECORD, ONE_FAMILY, MANY_FAMILIES):
         print(f"{len(ids)} records, and then {ending.__name__}", flush=True)
-        with Server(FAMILIES, STET_MEMORY="48M") as server, Client(server) as client:
+        with Server(PLAN, STET_MEMORY="48M") as server, Client(server) as client:
             client.send_waiting(ids, SENDS // len(ids))
             ending(server, client, ids, SENDS // len(ids))
 
 print("a new connection for each repeat", flush=True)
-with Server(FAMILIES, STET_MEMORY="48M") as server:
+with Server(PLAN, STET_MEMORY="48M") as server:
     for _ in range(SENDS // len(MANY_FAMILIES)):
         with Client(server) as client:
             client.send_waiting(MANY_FAMILIES)
