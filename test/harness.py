@@ -36,6 +36,11 @@ def request(ask, family, month="2027-01"):
     return json.dumps({"ask": ask, "family": family, "month": month}).encode() + b"\n"
 
 
+def parse(line):
+    """Money stays as text, so that it's compared exactly."""
+    return json.loads(line, parse_float=str)
+
+
 class Refused(Exception):
     """The server didn't start, because of its plan or another setting."""
 
@@ -157,13 +162,22 @@ class Client:
         self.socket.shutdown(socket.SHUT_WR)
 
     def hear(self):
-        """Returns the next reply, with any money as text, or None at the connection's end."""
+        """Returns the next reply, or None at the connection's end."""
         line = self.replies.readline()
-        return json.loads(line, parse_float=str) if line else None
+        return parse(line) if line else None
 
     def hear_all(self):
         """Yields each reply until the connection ends."""
         return iter(self.hear, None)
+
+    def exchange(self, lines):
+        """Returns a reply for each line. It sends each 100,000 before it reads any of theirs."""
+        heard = []
+        for at in range(0, len(lines), 100_000):
+            part = lines[at:at + 100_000]
+            self.send(b"".join(part))
+            heard += [self.replies.readline() for _ in part]
+        return [parse(line) for line in heard]
 
     def expect(self, status, count):
         start = f'{{"status":"{status}"'.encode()
