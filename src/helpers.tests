@@ -8,6 +8,7 @@ import ./records { CallSeconds, FamilyName, PhoneNumber, Record, RecordNumber }
 pub const plan_json: Str = embed "../plan.json"
 
 pub const landline = "442079460000"
+pub const mobile = "447700900123"
 pub const saturday_noon = "2027-01-09T12:00:00Z"
 
 pub fn plan_from(text: Str) -> Plan {

@@ -1,48 +1,18 @@
 // These tests ask the real main for invoices, on a simulated network, disk and clock.
-import json
 import tasks
-import server/scenarios {
-  kill, send_sigterm, set_disk_fault, start, wait, write_bytes_until, write_file,
-}
-import ./helpers { plan_json, record }
-import ./main
+import server/scenarios { send_sigterm, set_disk_fault, start }
+import ./helpers { mobile, plan_json, record }
 import ./records { CallSeconds, FamilyName, PhoneNumber, Record, RecordNumber }
+import ./scene { ask, call, line_of, pick, restart_with, send, stop_after, stream, with_server }
 
 with scenarios
-
-const flags = ["--listen", "127.0.0.1:8090", "--plan", "plan.json"]
-
-fn with_server(scenario: fn()) {
-  scenarios.run(main.main, settings: flags, files: [("plan.json", plan_json)], scenario)
-}
-
-// Sends text on the named connection, and returns the lines that arrive within a second.
-pub fn send(connection: Str, text: Str) -> List<Text> {
-  write_bytes_until(connection, text, 1s, _ => false)
-    .bytes()
-    .utf8_lossy()
-    .lines()
-    .map(line => line + "")
-}
-
-pub fn ask(kind: Str, family: Str, month: Str) -> Text {
-  json.object().put("ask", kind).put("family", family).put("month", month).finish() + "\n"
-}
-
-// The values that a reply has for some of these fields, which are separated by spaces.
-fn fields(line: Str, names: Str) -> Text {
-  reply = json.parse(line) catch _ { return "not JSON: {line}" }
-  names.words().filter_map(name => reply.root().get(name)?.json().replace("\"", "")).join(" ")
-}
-
-pub fn pick(lines: [Text], names: Str) -> List<Text> { lines.map(line => fields(line, names)) }
 
 const line_a = "447700900001"
 const line_b = "447700900002"
 const line_c = "447700900003"
-const mobile = "447700900123"
 
-// The ticket's records.
+// Calls that give an invoice all that it can show. The Smiths' are from both lines, with one that's
+// unrated, one in February and two that come late. The Joneses' fall on each side of a month's end.
 table Sample | family: FamilyName | number: RecordNumber | line: PhoneNumber | dialed: PhoneNumber
     | start: Str | seconds: CallSeconds {
   smith_1 | "smith" | 1 | line_a | mobile         | "2027-01-08T12:00:00Z" | 90
@@ -61,7 +31,7 @@ fn calls(samples: [Sample]) -> Text {
       ..record(each.family, each.number, each.seconds, each.dialed, each.start),
       line: each.line,
     })
-    .map(sent => "{json.encode(sent)}\n")
+    .map(sent => line_of(sent))
     .join("")
 }
 
@@ -96,9 +66,9 @@ const joneses_april = `{"status":"invoice","family":"jones","month":"2027-04","p
   + `"charge":0.0070,"brought_forward":0.0050,"due":0.0100,"carried_forward":0.0020,`
   + `"allowance_left":0,"waiting":0,"next_number":3}`
 
-test "the ticket's cases" {
+test "each record goes on one invoice, and what's left of a hundredth on the next, through restarts" {
   with_server(() => {
-    // 1. A draft takes in the records that were sent before it.
+    // A draft takes in the records that were sent before it.
     early = calls([:smith_1, :smith_2, :smith_3, :smith_4, :smith_6])
     first = send("a", early + ask("draft", "smith", "2027-01"))
     expect first[..2] == [
@@ -107,38 +77,35 @@ test "the ticket's cases" {
     ]
     expect pick(first[2..], "number charge") == ["1 0.0000", "2 0.0480", "3", "4 0.0500"]
 
-    // 2. An invoice leaves out those that were sent after it.
+    // An invoice leaves out those that were sent after it.
     january = `{"status":"invoice",` + smiths_january
     second = send("a", ask("invoice", "smith", "2027-01") + calls([:smith_5]))
     expect second[0] == january
     expect pick(second[1..], "number charge") == ["5 0.8000", "6 0.0450"]
 
-    // 3. It's kept whole.
-    kill()
-    start([])
+    // It's kept whole.
+    restart_with(plan_json)
     expect send("b", ask("invoice", "smith", "2027-01") + ask("draft", "smith", "2027-01"))
       == [january, january]
 
-    // 4. Late records go on the next one, whoever asks.
+    // Late records go on the next one, whoever asks.
     expect tasks.map(["b", "c"], client => send(client, ask("invoice", "smith", "2027-02")))
       == [[smiths_february], [smiths_february]]
 
-    // 5. Months may be invoiced in any order.
+    // Months may be invoiced in any order.
     expect send("b", ask("invoice", "smith", "2026-12")) == [smiths_december]
 
-    // 6. A valid record is a record, even with `ask`.
+    // A valid record is a record, even with `ask`.
     with_ask = calls([:jones_2]).replace("}", `,"ask":"invoice","month":"2027-03"}`)
     expect pick(send("b", calls([:jones_1]) + with_ask), "status charge")
       == ["priced 0.0070", "priced 0.0050"]
     expect send("b", ask("invoice", "jones", "2027-03")) == [joneses_march]
 
-    // 7. A record keeps its month, and its family is still invoiced.
-    kill()
-    write_file("plan.json", plan_json.replace("jones", "green").replace("Europe/London", "UTC"))
-    start([])
+    // A record keeps its month, and its family is still invoiced.
+    restart_with(plan_json.replace("jones", "green").replace("Europe/London", "UTC"))
     expect send("d", ask("invoice", "jones", "2027-04")) == [joneses_april]
 
-    // 8. Bad requests leave the connection open.
+    // Bad requests leave the connection open.
     expect send("d", ask("draft", "brown", "2027-01"))
       == [`{"status":"refused","family":"brown","month":"2027-01","reason":"unknown_family"}`]
     bad = [
@@ -211,9 +178,7 @@ test "a request's other fields are ignored, even those of a record that isn't va
 }
 
 // One of the Joneses' calls in January, which costs 0.0070.
-fn short_call(number: RecordNumber) -> Text {
-  "{json.encode(record("jones", number, 7, mobile))}\n"
-}
+fn short_call(number: RecordNumber) -> Text { call("jones", number, 7, mobile) }
 
 const money_fields = "priced brought_forward due carried_forward"
 
@@ -283,34 +248,18 @@ test "a full disk stops a new invoice, but not a draft or one that was issued" {
   })
 }
 
-// Sends each line after a pause, until the server closes the connection. Returns all its replies.
-fn stream(connection: Str, lines: [Text], pause: Duration) -> List<Text> {
-  var heard = List<Text>()
-  for line in lines {
-    reply = write_bytes_until(connection, line, pause, _ => false)
-    heard.append(
-      reply.bytes().utf8_lossy().lines().map(each => fields(each, "status month reason"))
-    )
-    if reply.is_closed() { break }
-  }
-
-  heard
-}
-
 test "a shutdown answers the requests that it takes, and the rest have no effect" {
   with_server(() => {
     set_disk_fault(:slow(700ms))
     months = List.filled_by(30, i => "{2030 + i}-01")
     (heard, _) = tasks.all(
       () => stream("a", months.map(month => ask("invoice", "jones", month)), 300ms),
-      () => {
-        wait(each(100ms, 1s, 2500ms))
-        send_sigterm()
-      },
+      () => stop_after(each(100ms, 1s, 2500ms)),
     )
     answered = heard.size - 1
     expect 0 < answered < months.size
-    expect heard == months[..answered].map(month => "invoice {month}") + ["closing shutdown"]
+    expect pick(heard, "status month reason")
+      == months[..answered].map(month => "invoice {month}") + ["closing shutdown"]
 
     set_disk_fault(:ok)
     start([])
@@ -321,13 +270,11 @@ test "a shutdown answers the requests that it takes, and the rest have no effect
 
 test "a family that's renamed is a new one, so a call that's sent under both names is billed twice" {
   with_server(() => {
-    call = "{json.encode(record("smith", 1, 600, mobile, "2027-01-08T12:00:00Z"))}\n"
-    expect pick(send("a", call), "included_seconds charge") == ["120 0.8000"]
+    line = call("smith", 1, 600, mobile, "2027-01-08T12:00:00Z")
+    expect pick(send("a", line), "included_seconds charge") == ["120 0.8000"]
 
-    kill()
-    write_file("plan.json", plan_json.replace("smith", "smyth"))
-    start([])
-    renamed = call.replace("smith", "smyth")
+    restart_with(plan_json.replace("smith", "smyth"))
+    renamed = line.replace("smith", "smyth")
     expect pick(send("b", renamed), "included_seconds charge") == ["120 0.8000"]
     drafts = ask("draft", "smith", "2027-01") + ask("draft", "smyth", "2027-01")
     expect pick(send("b", drafts), "family charge") == ["smith 0.8000", "smyth 0.8000"]
