@@ -8,46 +8,18 @@ import server/scenarios {
 import ./helpers { landline, plan_json, record, with_rollover }
 import ./model { Call, Model, Prices, Query }
 import ./records { CallSeconds, FamilyName, PhoneNumber, Record, RecordId, RecordNumber }
+import ./scene {
+  call, final_replies, first_replies, line_of, lines, pick, send, stop_after, stream, summaries,
+  talk, with_server,
+}
 import ./state { Submission }
 
 with scenarios
 
-const flags = ["--listen", "127.0.0.1:8090", "--plan", "plan.json"]
-
-fn with_server(scenario: fn()) {
-  scenarios.run(main, settings: flags, files: [("plan.json", plan_json)], scenario)
-}
-
-// The line for an off-peak call.
-fn call(
-  family: FamilyName,
-  number: RecordNumber,
-  seconds: CallSeconds,
-  dialed: PhoneNumber = landline,
-) -> Text {
-  "{json.encode(record(family, number, seconds, dialed))}\n"
-}
-
-// Sends text on the named connection, which stays open, and returns what arrives within a second.
-fn send(connection: Str, text: Str) -> Text {
-  write_bytes(connection, text, 1s).bytes().utf8_lossy()
-}
-
-// Sends text, and returns each reply in a few words.
-fn talk(connection: Str, text: Str) -> List<Text> { send(connection, text).lines().map(summary) }
-
-fn summary(line: Str) -> Text {
-  reply = json.parse(line) catch _ { return "not JSON: {line}" }
-  ["status", "family", "number", "input_line", "missing", "reason", "charge"]
-    .map(name => reply.at(name).json().trim_chars("\"") + "")
-    .filter(word => word != "" and word != "null")
-    .join(" ")
-}
-
 test "a record that's sent again gets its first answer, even after a power failure and new prices" {
   with_server(() => {
     first = send("a", call("smith", 1, 60))
-    expect summary(first) == "priced smith 1 0.0000"
+    expect summaries(first) == ["priced smith 1 0.0000"]
     expect send("a", call("smith", 1, 60)) == first
 
     power_loss()
@@ -63,8 +35,8 @@ test "a record that's sent again gets its first answer, even after a power failu
 
 test "a reply itemizes the charge" {
   with_server(() => {
-    evening = record("smith", 1, 155, start: "2027-01-08T17:59:00Z")
-    expect send("a", "{json.encode(evening)}\n")
+    evening = call("smith", 1, 155, landline, "2027-01-08T17:59:00Z")
+    expect write_bytes("a", evening, 1s).bytes().utf8_lossy()
       == `{"status":"priced","family":"smith","number":1,"month":"2027-01",`
         + `"prefix":"44","destination":"UK landline","billed_seconds":156,`
         + `"included_seconds":120,"allowance_left":0,"charge":0.0180,"items":[`
@@ -122,16 +94,6 @@ test "a silent client is closed, unless it's waiting for an answer" {
   })
 }
 
-// Sends text, and returns the final replies that arrive within a second.
-fn final_replies(connection: Str, text: Str) -> List<Text> {
-  write_bytes_until(connection, text, 1s, _ => false)
-    .bytes()
-    .utf8_lossy()
-    .lines()
-    .map(line => summary(line))
-    .filter(reply => not reply.starts_with("waiting"))
-}
-
 test "clients that send one family's records at once are charged as if they took turns" {
   with_server(() => {
     numbers: List<RecordNumber> = [3, 2, 1, 2]
@@ -157,7 +119,7 @@ test "a client that's owed answers in over a thousand families gets each as its 
   families =
     List.filled_by(1_003, i => "\{\"name\":\"{i}\",\"included_minutes\":0,\"lines\":[\"{i}\"]},")
   plan = plan_json.replace(`"families": [`, `"families": [` + families.join(""))
-  scenarios.run(main, settings: flags, files: [("plan.json", plan)], () => {
+  with_server(plan, () => {
     expect final_replies("a", List.filled_by(1_003, i => numbered_call(i, 2)).join("")).is_empty()
 
     for i in 0..6 {
@@ -176,8 +138,8 @@ test "whatever fails, no minute is used twice, and no answer changes" {
     heard = simulate(() => send("unlucky", call("smith", 1, 48)))
 
     again = send("retry", call("smith", 1, 48))
-    expect again.contains(`"allowance_left":72,`)
-    expect heard.lines().all(line => line.contains("closing") or "{line}\n" == again)
+    expect pick(again, "allowance_left") == ["72"]
+    expect heard.all(line => line.contains("closing") or line == again[0])
     expect talk("retry", call("smith", 3, 48)) == ["priced smith 3 0.0120"]
   })
 }
@@ -236,7 +198,7 @@ test "a record is the same one however it's written, and another if any of its f
 
 test "a record that was taken in is still honored after its line or family leaves the plan" {
   with_server(() => {
-    waiting = "{json.encode(Record { ..record("smith", 2, 90), line: "447700900002" })}\n"
+    waiting = line_of(Record { ..record("smith", 2, 90), line: "447700900002" })
     expect talk("a", waiting) == ["waiting smith 2 1"]
     first = send("a", call("jones", 1, 60))
 
@@ -312,19 +274,18 @@ test "the server doesn't start with a rollover_from that isn't a real month" {
 
 test "a malformed record is told why, and the records after it go on" {
   with_server(() => {
-    replies = send("a", call("jones", 1, 77).replace(":77}", ":-1}") + call("jones", 1, 60))
-      .lines()
-      .map(line => line + "")
+    replies =
+      first_replies("a", call("jones", 1, 77).replace(":77}", ":-1}") + call("jones", 1, 60))
     expect replies[0]
       == `{"status":"malformed","input_line":1,"error":"\"seconds\": must be 0 to 604800"}`
-    expect replies[1..].map(reply => summary(reply)) == ["priced jones 1 0.0300"]
+    expect summaries(replies[1..]) == ["priced jones 1 0.0300"]
   })
 }
 
 test "a line that isn't JSON closes the connection, and the lines after it aren't read" {
   with_server(() => {
     reply = write_bytes("stranger", "HELLO\n" + call("jones", 1, 60), 1s)
-    expect summary(reply.bytes().utf8_lossy()) == "closing not_json"
+    expect summaries(lines(reply.bytes())) == ["closing not_json"]
     expect reply.is_closed()
     expect talk("a", call("jones", 1, 5)) == ["priced jones 1 0.0150"]
   })
@@ -389,6 +350,15 @@ test "a record that can't be saved gets no answer" {
   })
 }
 
+test "nobody hears of a record while it's still on its way to the disk" {
+  with_server(() => {
+    set_disk_fault(:slow(10s))
+    line = call("jones", each(1, 2), 60)
+    expect send("a", line).is_empty()
+    expect send("b", line).is_empty()
+  })
+}
+
 test "the records before a line that closes the connection are answered" {
   with_server(() => {
     expect talk("a", call("jones", 1, 60) + "HELLO\n")
@@ -401,9 +371,9 @@ test "the records before a line that closes the connection are answered" {
 test "records that arrive together share a sync of the disk" {
   with_server(() => {
     set_disk_fault(:slow(100ms))
-    var lines = ""
-    for number in reverse 1..=100 { lines.add(call("jones", number, 60)) }
-    expect final_replies("a", lines) == List.filled_by(100, i => "priced jones {i + 1} 0.0300")
+    var calls = ""
+    for number in reverse 1..=100 { calls.add(call("jones", number, 60)) }
+    expect final_replies("a", calls) == List.filled_by(100, i => "priced jones {i + 1} 0.0300")
   })
 }
 
@@ -439,41 +409,24 @@ test "a shutdown answers a record that's being saved, and doesn't list what that
     expect talk("a", call("jones", 2, 60)) == ["waiting jones 2 1"]
     set_disk_fault(:slow(300ms))
     since = checkpoint()
-    (replies, _) = tasks.all(
-      () => final_replies("a", call("jones", 1, 60)),
-      () => {
-        wait(100ms)
-        send_sigterm()
-      },
-    )
+    (replies, _) =
+      tasks.all(() => final_replies("a", call("jones", 1, 60)), () => stop_after(100ms))
     expect replies == ["priced jones 1 0.0300", "priced jones 2 0.0300", "closing shutdown"]
     expect since.output() == "stopped with 0 records waiting\n"
   })
 }
 
-// Sends each piece after a pause, until the server closes the connection. Returns all its replies.
-fn stream(connection: Str, pieces: [Text], pause: Duration) -> List<Text> {
-  var heard = List<u8>()
-  for index, piece in pieces {
-    timeout = if index == pieces.size - 1 { 30s } else { pause }
-    reply = write_bytes_until(connection, piece, timeout, _ => false)
-    heard.append(reply.bytes())
-    if reply.is_closed() { break }
-  }
-
-  heard.utf8_lossy().lines().map(line => summary(line))
-}
-
-fn stop_after(delay: Duration) {
-  wait(delay)
-  send_sigterm()
+// Streams the pieces on connection "a", and stops the server after `delay`.
+fn replies_through_shutdown(pieces: [Text], pause: Duration, delay: Duration) -> List<Text> {
+  (replies, _) = tasks.all(() => stream("a", pieces, pause), () => stop_after(delay))
+  summaries(replies)
 }
 
 test "a client that goes on sending through a shutdown is told that it's a shutdown" {
   with_server(() => {
     set_disk_fault(:slow(700ms))
     calls = List.filled_by(60, i => call("jones", i + 1, 60))
-    (replies, _) = tasks.all(() => stream("a", calls, 300ms), () => stop_after(1s))
+    replies = replies_through_shutdown(calls, pause: 300ms, delay: 1s)
     expect replies.last() == "closing shutdown"
   })
 }
@@ -481,7 +434,7 @@ test "a client that goes on sending through a shutdown is told that it's a shutd
 test "a line that ends too late in a shutdown isn't taken, though no other client was active" {
   with_server(() => {
     line = call("jones", 1, 60)
-    (replies, _) = tasks.all(() => stream("a", [line[..9], line[9..]], 9s), () => stop_after(1s))
+    replies = replies_through_shutdown([line[..9], line[9..]], pause: 9s, delay: 1s)
     expect replies == ["closing shutdown"]
   })
 }
@@ -490,7 +443,7 @@ test "a shutdown lists a client's waiting records while its last one is stuck on
   with_server(() => {
     expect talk("a", call("smith", 2, 60)) == ["waiting smith 2 1"]
     set_disk_fault(:slow(12s))
-    (replies, _) = tasks.all(() => stream("a", [call("jones", 1, 60)], 0s), () => stop_after(100ms))
+    replies = replies_through_shutdown([call("jones", 1, 60)], pause: 0s, delay: 100ms)
     expect replies == ["still_waiting smith 2 1", "closing shutdown"]
   })
 }
@@ -499,7 +452,7 @@ test "a shutdown takes a record that came before it, from a client that's owed a
   with_server(() => {
     set_disk_fault(:slow(500ms))
     calls = [call("jones", 2, 60), call("jones", 3, 60)]
-    (replies, _) = tasks.all(() => stream("a", calls, 100ms), () => stop_after(300ms))
+    replies = replies_through_shutdown(calls, pause: 100ms, delay: 300ms)
     expect replies.last_items(3)
       == ["still_waiting jones 2 1", "still_waiting jones 3 1", "closing shutdown"]
   })
@@ -510,7 +463,7 @@ test "late in a shutdown, an answer's repeats follow the other answers and the l
     waiting = [2, 2, 2, 3, 3, 5, 5].map(number => call("jones", number, 60))
     expect final_replies("a", waiting.join("")).is_empty()
     set_disk_fault(:slow(5s))
-    (replies, _) = tasks.all(() => stream("a", [call("jones", 1, 60)], 0s), () => stop_after(100ms))
+    replies = replies_through_shutdown([call("jones", 1, 60)], pause: 0s, delay: 100ms)
     expect replies
       == [1, 2, 3].map(number => "priced jones {number} 0.0300")
         + ["still_waiting jones 5 4"]
@@ -527,12 +480,12 @@ type Tenths = Int where 1 <= it <= 20  // Of a second.
 type ManyTenths = Int where 1 <= it <= 80
 
 fn Traffic.pieces(self, family: FamilyName) -> List<Text> {
-  lines = List.filled_by(120, i => call(family, i + if @has_gap { 2 } else { 1 }, 0)).join("")
-  List.filled_by(40, i => lines[i * @piece_size..(i + 1) * @piece_size] + "")
+  calls = List.filled_by(120, i => call(family, i + if @has_gap { 2 } else { 1 }, 0)).join("")
+  List.filled_by(40, i => calls[i * @piece_size..(i + 1) * @piece_size] + "")
 }
 
 fn Traffic.run(self, family: FamilyName) -> List<Text> {
-  stream(family, @pieces(family), 100ms * @pause)
+  summaries(stream(family, @pieces(family), 100ms * @pause))
 }
 
 // The records that it has surely sent by then. A scene may add a tenth of a second to each pause.
@@ -554,7 +507,7 @@ test "whatever clients are sending, a shutdown saves what came before it, and ac
       () => tasks.map_index(2, i => traffic[i].run(families[i])),
       () => stop_after(100ms * stop),
     )
-    listed = since.output().lines()[1..].map(line => summary(line))
+    listed = summaries(lines(since.output())[1..])
     expect listed == heard.join([]).filter(reply => reply.starts_with("still_waiting"))
 
     set_disk_fault(:ok)
@@ -597,12 +550,12 @@ test "a shutdown lists the waiting records while the disk is full, and not one t
 
 test "records at the ends of their ranges are taken, and those past them aren't" {
   with_server(() => {
-    earliest = record("jones", 1, 604_800, start: "1970-01-01T00:00:00Z")
-    latest = record("jones", 2, 604_800, start: "9998-12-31T23:59:59.999Z")
+    earliest = call("jones", 1, 604_800, landline, "1970-01-01T00:00:00Z")
+    latest = call("jones", 2, 604_800, landline, "9998-12-31T23:59:59.999Z")
 
     // Any week has 50 peak hours and 118 others.
-    expect talk("a", "{json.encode(earliest)}\n") == ["priced jones 1 392.4000"]
-    expect talk("a", "{json.encode(latest)}\n") == ["priced jones 2 392.4000"]
+    expect talk("a", earliest) == ["priced jones 1 392.4000"]
+    expect talk("a", latest) == ["priced jones 2 392.4000"]
     expect talk("a", call("jones", Int.max_value(), 1)) == ["waiting jones {Int.max_value()} 3"]
 
     valid = call("jones", 3, 77)
@@ -688,7 +641,7 @@ fn Ledger.save(edit self, prices: Prices, sent: Record) {
 
 fn as_line(line: Submission) -> Text {
   match line {
-    :record(sent) => "{json.encode(sent)}\n"
+    :record(sent) => line_of(sent)
     :request(request) => "{json.encode(request)}\n"
   }
 }
@@ -712,11 +665,9 @@ fn Ledger.still_waiting(self, ids: [RecordId]) -> List<Text> {
 }
 
 // Only the order within a family is promised.
-fn by_family(lines: [Text]) -> List<Text> { lines.sorted_by(line => line.contains("smith")) }
+fn by_family(replies: [Text]) -> List<Text> { replies.sorted_by(line => line.contains("smith")) }
 
-fn hear(client: Client, text: Str) -> List<Text> {
-  send("client-{client}", text).lines().map(line => line + "")
-}
+fn hear(client: Client, text: Str) -> List<Text> { first_replies("client-{client}", text) }
 
 // Stops the server, and checks what it tells each client and the operator.
 fn check_shutdown(ledger: Ledger) {
@@ -728,7 +679,7 @@ fn check_shutdown(ledger: Ledger) {
   }
 
   listed = ledger.still_waiting(ledger.records.keys())
-  expect since.output().lines().map(line => line + "")
+  expect lines(since.output())
     == ["stopped with {listed.size.with_noun("record", "records")} waiting"] + listed
   expect since.exit_codes() == [0]
 }
@@ -738,7 +689,7 @@ test "every client is told just what the model says, through hang-ups, crashes a
   calls: [Call; 5],
   steps: Steps,
 ) {
-  scenarios.run(main, settings: flags, files: [("plan.json", plans[0].json())], () => {
+  with_server(plans[0].json(), () => {
     var ledger = Ledger {}, plan = 0
     for client in 0..3 { expect hear(client, "").is_empty() }
     for step in steps {
@@ -746,9 +697,9 @@ test "every client is told just what the model says, through hang-ups, crashes a
         :send(client, first, query, second) => {
           picks: List<Pick> = if second is some(other) { [first, other] } else { [first] }
           var batch = List<Submission>()
-          for pick in picks {
-            picked = calls[if pick.is_altered { 0 } else { pick.number }]
-            batch.push(:record(picked.record(plans[0], pick.is_smith, pick.number)))
+          for choice in picks {
+            picked = calls[if choice.is_altered { 0 } else { choice.number }]
+            batch.push(:record(picked.record(plans[0], choice.is_smith, choice.number)))
           }
 
           if query is some(asked) { batch.insert(1, :request(asked.request(plans[0]))) }

@@ -9,7 +9,7 @@ import ./records { CallSeconds, FamilyName, PhoneNumber, Record, RecordNumber }
 
 with scenarios
 
-pub const flags = ["--listen", "127.0.0.1:8090", "--plan", "plan.json"]
+const flags = ["--listen", "127.0.0.1:8090", "--plan", "plan.json"]
 
 pub fn with_server(plan: Str = plan_json, scenario: fn()) {
   scenarios.run(main.main, settings: flags, files: [("plan.json", plan)], scenario)
@@ -56,6 +56,11 @@ pub fn first_replies(connection: Str, text: Str) -> List<Text> {
 
 // Sends text, and returns the first replies in a few words each.
 pub fn talk(connection: Str, text: Str) -> List<Text> { summaries(first_replies(connection, text)) }
+
+// Sends text, and returns the next second's replies in a few words each, apart from `waiting`.
+pub fn final_replies(connection: Str, text: Str) -> List<Text> {
+  summaries(without_waiting(send(connection, text)))
+}
 
 // Sends each piece after a pause, until the server closes the connection. Returns all its replies.
 pub fn stream(connection: Str, pieces: [Text], pause: Duration) -> List<Text> {
