@@ -1,4 +1,4 @@
-// These tests ask the real main for invoices, on a simulated network, disk and clock.
+// These scenario tests ask for invoices and drafts.
 import tasks
 import server/scenarios { send_sigterm, set_disk_fault, start }
 import ./helpers { mobile, plan_json, record }

@@ -1,4 +1,4 @@
-// These tests roll minutes over in the real main, on a simulated network, disk and clock.
+// These scenario tests roll minutes over from one month to the next.
 import tasks
 import server/scenarios
 import ./helpers { mobile, plan_json, with_rollover }
