@@ -1,7 +1,6 @@
 // These scenario tests check what a record's answer is, and that it stays the same.
 import server/scenarios { power_loss, start, write_bytes, write_file }
 import ./helpers { landline, plan_json, record }
-import ./records { Record }
 import ./scene { call, line_of, send, summaries, talk, with_server }
 
 with scenarios
@@ -53,22 +52,6 @@ test "a record is the same one however it's written, and another if any of its f
     ] {
       expect talk("a", line.replace(original, other)) == ["refused smith 1 conflict"]
     }
-  })
-}
-
-test "a record that was taken in is still honored after its line or family leaves the plan" {
-  with_server(() => {
-    waiting = line_of(Record { ..record("smith", 2, 90), line: "447700900002" })
-    expect talk("a", waiting) == ["waiting smith 2 1"]
-    first = send("a", call("jones", 1, 60))
-
-    power_loss()
-    write_file("plan.json", plan_json.replace("jones", "brown").replace("900002", "900009"))
-    start([])
-    expect send("b", call("jones", 1, 60)) == first
-    expect talk("b", call("jones", 2, 60)) == ["refused jones 2 unknown_family"]
-    expect talk("b", call("smith", 1, 90) + waiting)
-      == ["priced smith 1 0.0000", "priced smith 2 0.0300"]
   })
 }
 

@@ -9,6 +9,7 @@ pub const plan_json: Str = embed "../plan.json"
 
 pub const landline = "442079460000"
 pub const mobile = "447700900123"
+pub const friday_noon = "2027-01-08T12:00:00Z"
 pub const saturday_noon = "2027-01-09T12:00:00Z"
 
 pub fn plan_from(text: Str) -> Plan {

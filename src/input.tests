@@ -1,7 +1,7 @@
 // These scenario tests send lines that are malformed, too long, too slow or at their limits.
 import server/scenarios { send_sigterm, wait, write_bytes }
 import ./helpers { landline }
-import ./scene { call, first_replies, lines, summaries, talk, with_server }
+import ./scene { call, first_replies, lines, peak_call, summaries, talk, with_server }
 
 with scenarios
 
@@ -77,6 +77,13 @@ test "half a line doesn't hold up an answer, or the list at a shutdown" {
     expect talk("a", "") == ["priced jones 2 0.0300"]
     send_sigterm()
     expect talk("a", "") == ["still_waiting jones 4 3", "closing shutdown"]
+  })
+}
+
+test "a line may have spaces and tabs before its brace, but not a bracket" {
+  with_server(() => {
+    expect talk("a", " \t" + peak_call("jones", 1, 60)) == ["priced jones 1 0.1000"]
+    expect talk("a", "[{peak_call("jones", 2, 60).trim()}]\n") == ["closing not_json"]
   })
 }
 

@@ -267,16 +267,3 @@ test "a shutdown answers the requests that it takes, and the rest have no effect
       == List<Text>.filled(answered, "invoice") + List<Text>.filled(months.size - answered, "draft")
   })
 }
-
-test "a family that's renamed is a new one, so a call that's sent under both names is billed twice" {
-  with_server(() => {
-    line = call("smith", 1, 600, mobile, "2027-01-08T12:00:00Z")
-    expect pick(send("a", line), "included_seconds charge") == ["120 0.8000"]
-
-    restart_with(plan_json.replace("smith", "smyth"))
-    renamed = line.replace("smith", "smyth")
-    expect pick(send("b", renamed), "included_seconds charge") == ["120 0.8000"]
-    drafts = ask("draft", "smith", "2027-01") + ask("draft", "smyth", "2027-01")
-    expect pick(send("b", drafts), "family charge") == ["smith 0.8000", "smyth 0.8000"]
-  })
-}

@@ -1,7 +1,7 @@
 // These scenario tests start the server, or see it refuse to.
 import server/scenarios { send_sigterm, run_command, start, write_file }
 import ./helpers { plan_json, with_rollover }
-import ./scene { call, send, talk, with_server }
+import ./scene { call, peak_call, send, talk, with_server }
 
 with scenarios
 
@@ -11,6 +11,13 @@ test "the server doesn't start with a bad plan" {
     ended = run_command("--listen 127.0.0.1:8090 --plan plan.json")
     expect ended.exit_code == 2
     expect ended.stderr == "error: \"plan.json\":7: off_peak_rate must be 0 to 1000000\n"
+  })
+}
+
+test "a second server doesn't start on data that's in use, and the first goes on" {
+  with_server(() => {
+    expect run_command("--listen 127.0.0.1:8091 --plan plan.json").exit_code == 3
+    expect talk("a", peak_call("jones", 1, 60)) == ["priced jones 1 0.1000"]
   })
 }
 

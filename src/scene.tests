@@ -3,7 +3,7 @@ import json
 import server/scenarios {
   kill, send_sigterm, start, wait, write_bytes, write_bytes_until, write_file,
 }
-import ./helpers { landline, plan_json, record, saturday_noon }
+import ./helpers { friday_noon, landline, mobile, plan_json, record, saturday_noon }
 import ./main
 import ./records { CallSeconds, FamilyName, PhoneNumber, Record, RecordNumber }
 
@@ -37,6 +37,11 @@ pub fn call(
   start_time: Str = saturday_noon,
 ) -> Text {
   line_of(record(family, number, seconds, dialed, start_time))
+}
+
+// The same at peak time to a mobile, at 0.1000 a minute.
+pub fn peak_call(family: FamilyName, number: RecordNumber, seconds: CallSeconds) -> Text {
+  call(family, number, seconds, mobile, friday_noon)
 }
 
 // A request's line, which needn't be valid.
