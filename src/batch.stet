@@ -3,13 +3,12 @@
 import server/listener
 import server/rules
 import ./latest
-import ./lookout { Lookout, wake_for_answers }
+import ./lookout { ClientId, Lookout, wake_for_answers }
 import ./plan { Plan }
 import ./protocol
 import ./records { RecordId }
 import ./shutdown
 import ./state { Outcome, Submission, database }
-import ./watchers { ClientId }
 import ./wire
 
 const max_batch_size = 500

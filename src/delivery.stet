@@ -6,12 +6,11 @@
 import tasks
 import server/listener
 import ./latest
-import ./lookout { Lookout }
+import ./lookout { ClientId, Lookout }
 import ./owed { OwedAnswer }
 import ./protocol
 import ./shutdown
 import ./state { State }
-import ./watchers { ClientId }
 import ./wire
 
 const lines_per_write = 100

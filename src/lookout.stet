@@ -1,12 +1,27 @@
-// Knows what each connection is owed, and wakes it when an answer is ready. It follows the turns
-// that move once for them all, so a connection looks only at the families where it has news.
+// The lookout knows which answers each client is owed, and wakes its connection when one is ready.
+// All connections share it, so none of them has to search the store for its own answers.
+//
+// An answer is ready once its family's turn has passed its number. Say that client A sends the
+// Joneses' record 2, and client B later fills the gap with record 1:
+//
+// 1. A's record is saved, and `add` puts it in A's inbox, as owed and as news of the Joneses.
+// 2. A's connection calls `take_answered`, which finds nothing ready. So it drops the news, and
+//    makes A a watcher of the Joneses' number 2. The connection sleeps until it `has_news`.
+// 3. B's record is saved, both are priced, and the Joneses' turn moves to 3.
+// 4. B's connection calls `wake_for_answers`. `catch_up` sees that the turn has passed A's number,
+//    so it stops A's watch, gives it news of the Joneses again, and wakes it.
+// 5. This time `take_answered` returns record 2, and delivery.stet reads its answer and sends it.
+import tasks
 import ./latest
-import ./owed { OwedAnswer, Owed, is_each_family_in_order, times_in }
+import ./owed { Owed, OwedAnswer, is_each_family_in_order, times_in }
 import ./records { FamilyName, RecordId, RecordNumber }
 import ./state { State }
-import ./watchers { ClientId, Watchers }
+import ./watchers { Watchers }
 
-pub shared port Lookout = Roster {
+// A client goes by the key that wakes its connection.
+pub type ClientId = tasks.Notify
+
+pub shared port Lookout = LookoutState {
   add,
   catch_up,
   has_news,
@@ -16,17 +31,19 @@ pub shared port Lookout = Roster {
   leave,
 }
 
-default Lookout = Roster()
+default Lookout = LookoutState()
 
-// Wakes each connection that's owed an answer which has become ready.
+// Call this after each change to the store, before anything that can wait for a client.
+// `take_answered` catches up too, but a connection gets to that only once it has sent its batch's
+// replies. So without this, A's answer would wait for B to read them.
 pub fn wake_for_answers() { latest.peek(state => Lookout.catch_up(state)) }
 
-// `news` has the families in which an answer may be ready.
-data Entry { owed: Owed = Owed(), news: Deque<FamilyName> = Deque() }
+// What one client is owed. `news` has the families in which an answer may be ready.
+data Inbox { owed: Owed = Owed(), news: Deque<FamilyName> = Deque() }
 
-pub type Roster {
-  entries: Map<ClientId, Entry> = Map(),
-  watchers: Watchers = Watchers(),
+pub type LookoutState {
+  inboxes: Map<ClientId, Inbox> = Map(),
+  watchers: Watchers<ClientId> = Watchers(),
   moves_seen: Int = 0,  // What `State.moves` was when it last caught up.
 
   // The state at that time, and whether the store's history has been true every time.
@@ -50,36 +67,37 @@ pub type Roster {
   }
 
 // How many answers to this record a client is owed.
-spec fn Roster.times(self, client: ClientId, id: RecordId) -> Int {
-  if @entries.get(client) is some(entry) { entry.owed.times(id) } else { 0 }
+spec fn LookoutState.times(self, client: ClientId, id: RecordId) -> Int {
+  if @inboxes.get(client) is some(inbox) { inbox.owed.times(id) } else { 0 }
 }
 
-spec fn Roster.is_news(self, client: ClientId, family: FamilyName) -> Bool {
-  @entries.get(client) is some(entry) and entry.news.has(family)
+spec fn LookoutState.is_news(self, client: ClientId, family: FamilyName) -> Bool {
+  @inboxes.get(client) is some(inbox) and inbox.news.has(family)
 }
 
 // Whether the store's history has been true so far, up to and including `state`.
-spec fn Roster.can_trust(self, state: State) -> Bool {
+spec fn LookoutState.can_trust(self, state: State) -> Bool {
   @was_history_true and if @seen is some(seen) { state.remembers(seen) }
 }
 
 // Whether it has caught up with `state` since `earlier`, and needs only the history from there on.
-spec fn Roster.has_seen(self, earlier: Roster, state: State) -> Bool {
+spec fn LookoutState.has_seen(self, earlier: LookoutState, state: State) -> Bool {
   @seen is some(seen) and identical(seen, state) and @was_history_true == earlier.can_trust(state)
 }
 
-spec fn Roster.has_history_of(self, earlier: Roster) -> Bool {
+spec fn LookoutState.has_history_of(self, earlier: LookoutState) -> Bool {
   identical(@seen, earlier.seen) and @was_history_true == earlier.was_history_true
 }
 
-fn Roster.new() -> Roster {
+fn LookoutState.new() -> LookoutState {
   claim every client: ClientId, id: RecordId { result.times(client, id) == 0 }
   claim every state: State { result.can_trust(state) }
 
-  Roster {}
+  LookoutState {}
 }
 
-pub fn Roster.add(edit self, client: ClientId, id: RecordId) {
+// Counts one more answer to this record as owed.
+pub fn LookoutState.add(edit self, client: ClientId, id: RecordId) {
   claim every to: ClientId, other: RecordId {
     @times(to, other)
       == (old self).times(to, other) + if to == client and other == id { 1 } else { 0 }
@@ -87,13 +105,13 @@ pub fn Roster.add(edit self, client: ClientId, id: RecordId) {
 
   claim @has_history_of(old self)
 
-  edit entry = @entries.get_or_insert(client, Entry {})
-  entry.owed.add(id)
-  entry.news.push_back(id.0)  // A repeat may have its answer, though no turn moves.
+  edit inbox = @inboxes.get_or_insert(client, Inbox {})
+  inbox.owed.add(id)
+  inbox.news.push_back(id.0)  // A repeat may have its answer, though no turn moves.
 }
 
 // Gives news to each client that's owed an answer which has become ready, and wakes it.
-pub fn Roster.catch_up(edit self, state: Frozen<State>) {
+pub fn LookoutState.catch_up(edit self, state: Frozen<State>) {
   claim every client: ClientId, id: RecordId { @times(client, id) == (old self).times(client, id) }
   claim @has_seen(old self, state)
 
@@ -116,7 +134,7 @@ pub fn Roster.catch_up(edit self, state: Frozen<State>) {
   @moves_seen = moves
 }
 
-fn Roster.tell_watchers(edit self, family: FamilyName, turn: RecordNumber) {
+fn LookoutState.tell_watchers(edit self, family: FamilyName, turn: RecordNumber) {
   claim every client: ClientId, id: RecordId { @times(client, id) == (old self).times(client, id) }
   claim @has_history_of(old self)
   claim every name: FamilyName, client: ClientId {
@@ -135,14 +153,14 @@ fn Roster.tell_watchers(edit self, family: FamilyName, turn: RecordNumber) {
     }
 
     @watchers.remove(family, client)
-    edit entry = @entries.get(client) else continue
-    entry.news.push_back(family)
+    edit inbox = @inboxes.get(client) else continue
+    inbox.news.push_back(family)
     client.wake_all()
   }
 }
 
 // Those that have moved, unless it's quicker to go through all that are watched.
-fn Roster.families_to_check(self, state: State) -> Set<FamilyName> {
+fn LookoutState.families_to_check(self, state: State) -> Set<FamilyName> {
   claim if @can_trust(state) {
     every family: FamilyName, client: ClientId {
       if @watchers.number(family, client) is some(number) and number < state.next_number(family) {
@@ -159,31 +177,31 @@ fn Roster.families_to_check(self, state: State) -> Set<FamilyName> {
   @watchers.families()
 }
 
-pub fn Roster.has_news(self, client: ClientId) -> Bool {
+pub fn LookoutState.has_news(self, client: ClientId) -> Bool {
   // It's never false while an answer that's owed was ready when it last caught up.
   claim if @was_history_true and not result and @seen is some(seen) {
     every id: RecordId { @times(client, id) == 0 or id.1 >= seen.next_number(id.0) }
   }
 
-  @entries.get(client) is some(entry) and not entry.news.is_empty()
+  @inboxes.get(client) is some(inbox) and not inbox.news.is_empty()
 }
 
-pub fn Roster.is_owed(self, client: ClientId) -> Bool {
+pub fn LookoutState.is_owed(self, client: ClientId) -> Bool {
   claim result == any id: RecordId { @times(client, id) > 0 }
 
-  @entries.get(client) is some(entry) and not entry.owed.is_empty()
+  @inboxes.get(client) is some(inbox) and not inbox.owed.is_empty()
 }
 
 // Lists each record once, by family and then by number.
-pub fn Roster.owed_ids(self, client: ClientId) -> List<RecordId> {
+pub fn LookoutState.owed_ids(self, client: ClientId) -> List<RecordId> {
   claim every id: RecordId { result.has(id) == (@times(client, id) > 0) }
   claim every i in 1..result.size { result[i - 1] < result[i] }
 
-  if @entries.get(client) is some(entry) { entry.owed.ids() } else { [] }
+  if @inboxes.get(client) is some(inbox) { inbox.owed.ids() } else { [] }
 }
 
 // Removes and returns up to `limit` of a client's records that have their answers.
-pub fn Roster.take_answered(
+pub fn LookoutState.take_answered(
   edit self,
   client: ClientId,
   state: Frozen<State>,
@@ -213,33 +231,33 @@ pub fn Roster.take_answered(
 
   @catch_up(state)
   var answered = List<OwedAnswer>()
-  edit entry = @entries.get(client) else return answered
-  while answered.size < limit and entry.news.first() is some(family) {
+  edit inbox = @inboxes.get(client) else return answered
+  while answered.size < limit and inbox.news.first() is some(family) {
     invariant is_each_family_in_order(answered)
     invariant every answer in answered, number: RecordNumber {
-      number > answer.id.1 or entry.owed.times((answer.id.0, number)) == 0
+      number > answer.id.1 or inbox.owed.times((answer.id.0, number)) == 0
     }
 
-    if entry.owed.take_first_below(family, state.next_number(family)) is some(answer) {
+    if inbox.owed.take_first_below(family, state.next_number(family)) is some(answer) {
       answered.push(answer)
       continue
     }
 
-    if entry.owed.first(family) is some(number) { @watchers.put(family, client, number) }
-    entry.news.pop_front()
+    if inbox.owed.first(family) is some(number) { @watchers.put(family, client, number) }
+    inbox.news.pop_front()
   }
 
   answered
 }
 
 // Forgets a client whose connection has ended.
-pub fn Roster.leave(edit self, client: ClientId) {
+pub fn LookoutState.leave(edit self, client: ClientId) {
   claim every to: ClientId, id: RecordId {
     @times(to, id) == if to == client { 0 } else { (old self).times(to, id) }
   }
 
   claim @has_history_of(old self)
 
-  entry = @entries.swap_remove(client) else return
-  for family in entry.owed.families() { @watchers.remove(family, client) }
+  inbox = @inboxes.swap_remove(client) else return
+  for family in inbox.owed.families() { @watchers.remove(family, client) }
 }

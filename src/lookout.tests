@@ -28,18 +28,18 @@ test "clients get what a plain list says that they're owed, and leave nothing be
 ) {
   with saved_state.Store = saved_state_disk.open_in(database, "data") {
     clients = List.filled_by(3, _ => tasks.Notify.new())
-    var roster = Roster(), owed = List.filled_by(3, _ => List<RecordId>())
+    var lookout = LookoutState(), owed = List.filled_by(3, _ => List<RecordId>())
     for step in steps {
       match step {
         :send(client, is_smith, number) => {
           id: RecordId = (if is_smith { "smith" } else { "jones" }, number)
           save(id)
-          roster.add(clients[client], id)
+          lookout.add(clients[client], id)
           owed[client].push(id)
         }
         :collect(client, limit) => {
           ready = Set.of(owed[client].filter(id => is_ready(id)))
-          answers = latest.peek(state => roster.take_answered(clients[client], state, limit))
+          answers = latest.peek(state => lookout.take_answered(clients[client], state, limit))
           expect answers.size == min(ready.size, limit)
           for answer in answers {
             expect ready.has(answer.id)
@@ -49,19 +49,19 @@ test "clients get what a plain list says that they're owed, and leave nothing be
           }
         }
         :hang_up(client) => {
-          roster.leave(clients[client])
+          lookout.leave(clients[client])
           owed[client].clear()
         }
       }
 
-      latest.peek(state => roster.catch_up(state))
+      latest.peek(state => lookout.catch_up(state))
       for at, client in clients {
-        expect roster.owed_ids(client) == Set.of(owed[at]).keys().sorted()
-        expect roster.has_news(client) or not owed[at].any(id => is_ready(id))
+        expect lookout.owed_ids(client) == Set.of(owed[at]).keys().sorted()
+        expect lookout.has_news(client) or not owed[at].any(id => is_ready(id))
       }
     }
 
-    for client in clients { roster.leave(client) }
-    expect roster.entries.is_empty() and roster.watchers.family_count() == 0
+    for client in clients { lookout.leave(client) }
+    expect lookout.inboxes.is_empty() and lookout.watchers.family_count() == 0
   }
 }

@@ -1,5 +1,5 @@
-// The answers that one connection has yet to be sent. A record that it sent twice is owed twice,
-// which takes no more room than once.
+// The lookout's count of the answers that one client has yet to be sent. A record that it sent
+// twice is owed twice, which takes no more room than once.
 import sorted { SortedMap }
 import ./records { FamilyName, RecordId, RecordNumber }
 

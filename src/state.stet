@@ -403,7 +403,7 @@ pub fn State.waiting_ids(self) -> List<RecordId> {
 }
 
 pub fn State.answer(self, id: RecordId) -> Answer? {
-  // A record has its own answer just when its turn has passed, which is how owed.stet tells.
+  // A record has its own answer just when its turn has passed, so the lookout needs only the turn.
   claim result == @answers.row(id)
   claim if @is_valid() {
     if id.1 < @next_number(id.0) { result?.record.id() == id } else { result is none }

@@ -7,11 +7,10 @@ import tasks
 import server/listener
 import ./batch { Batch }
 import ./delivery { Delivery }
-import ./lookout { Lookout, wake_for_answers }
+import ./lookout { ClientId, Lookout, wake_for_answers }
 import ./plan { Plan }
 import ./protocol { ClosingReason }
 import ./shutdown
-import ./watchers { ClientId }
 import ./wire
 
 pub const options: listener.Options = listener.Options {

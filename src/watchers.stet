@@ -1,25 +1,24 @@
-// For each family, the clients that are waiting for its turn to pass a number.
-import tasks
+// The lookout's index of who to wake: for each family, the clients that are waiting for its turn to
+// pass a number.
 import ./records { FamilyName, RecordNumber }
 
-// A connection goes by the key that wakes it.
-pub type ClientId = tasks.Notify
-
 // A family is removed once nobody watches it.
-pub type Watchers { numbers: Map<FamilyName, Map<ClientId, RecordNumber>> = Map() }
+pub type Watchers<Client: Key + Copy + Owned> {
+  numbers: Map<FamilyName, Map<Client, RecordNumber>> = Map(),
+}
 
-pub spec fn Watchers.number(self, family: FamilyName, client: ClientId) -> RecordNumber? {
+pub spec fn Watchers.number(self, family: FamilyName, client: Client) -> RecordNumber? {
   if @numbers.get(family) is some(numbers) { numbers.get(client) } else { none }
 }
 
-pub fn Watchers.new() -> Watchers {
-  claim every family: FamilyName, client: ClientId { result.number(family, client) is none }
+pub fn Watchers.new() -> Watchers<Client> {
+  claim every family: FamilyName, client: Client { result.number(family, client) is none }
 
   Watchers {}
 }
 
-pub fn Watchers.put(edit self, family: FamilyName, client: ClientId, number: RecordNumber) {
-  claim every name: FamilyName, other: ClientId {
+pub fn Watchers.put(edit self, family: FamilyName, client: Client, number: RecordNumber) {
+  claim every name: FamilyName, other: Client {
     @number(name, other)
       == if name == family and other == client { number } else { (old self).number(name, other) }
   }
@@ -27,8 +26,8 @@ pub fn Watchers.put(edit self, family: FamilyName, client: ClientId, number: Rec
   @numbers.get_or_insert(family, Map())[client] = number
 }
 
-pub fn Watchers.remove(edit self, family: FamilyName, client: ClientId) {
-  claim every name: FamilyName, other: ClientId {
+pub fn Watchers.remove(edit self, family: FamilyName, client: Client) {
+  claim every name: FamilyName, other: Client {
     @number(name, other)
       == if name == family and other == client { none } else { (old self).number(name, other) }
   }
@@ -39,12 +38,12 @@ pub fn Watchers.remove(edit self, family: FamilyName, client: ClientId) {
 }
 
 // The clients whose numbers a family's turn has passed.
-pub fn Watchers.passed(self, family: FamilyName, turn: RecordNumber) -> List<ClientId> {
-  claim every client: ClientId {
+pub fn Watchers.passed(self, family: FamilyName, turn: RecordNumber) -> List<Client> {
+  claim every client: Client {
     result.has(client) == (@number(family, client) is some(number) and number < turn)
   }
 
-  var clients = List<ClientId>()
+  var clients = List<Client>()
   numbers = @numbers.get(family) else return clients
   for client, number in numbers {
     if number < turn { clients.push(client) }
@@ -56,7 +55,7 @@ pub fn Watchers.passed(self, family: FamilyName, turn: RecordNumber) -> List<Cli
 pub fn Watchers.family_count(self) -> Size { @numbers.size }
 
 pub fn Watchers.families(self) -> Set<FamilyName> {
-  claim every family: FamilyName, client: ClientId {
+  claim every family: FamilyName, client: Client {
     @number(family, client) is none or result.has(family)
   }
 
