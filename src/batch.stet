@@ -2,6 +2,7 @@
 // line's first reply. A record's answer is left to delivery.stet, since it may have to wait.
 import server/listener
 import server/rules
+import server/saved_state
 import ./latest
 import ./lookout { ClientId, Lookout, wake_for_answers }
 import ./plan { Plan }
@@ -53,12 +54,19 @@ fn Batch.add(edit self, line: [u8], input_line: Int) {
 
 // Saves the batch, replies to its requests, and says which records were refused or have to wait.
 pub fn Batch.submit(edit self, edit connection: listener.Connection, plan: Plan, client: ClientId) {
+  // The lookout catches up with each change before the next send, which may wait for this client.
+  claim before wire.send(_, _) {
+    after saved_state.Database.change returned _ { Lookout.catch_up called }
+  }
+
   wire.send(edit connection, @take_malformed())
 
   var done = 0
   while done < @submissions.size {
     shutdown.check_intake()
-    outcomes = save_some(plan, @submissions[done..])
+    rest = @submissions[done..]
+    outcomes = database.change(rules.no_caller(), (state, _) => state.submit_some(plan, rest))
+    wake_for_answers()
     done += outcomes.size
 
     var replies = ""
@@ -73,13 +81,6 @@ pub fn Batch.submit(edit self, edit connection: listener.Connection, plan: Plan,
 
     wire.send(edit connection, replies)
   }
-}
-
-// Saves one or more submissions from the start of these.
-fn save_some(plan: Plan, submissions: [Submission]) -> List<Outcome> {
-  outcomes = database.change(rules.no_caller(), (state, _) => state.submit_some(plan, submissions))
-  wake_for_answers()
-  outcomes
 }
 
 // Takes a request off the queue. Returns its reply, and then those that were queued behind it.

@@ -71,6 +71,11 @@ fn take_lines(edit connection: listener.Connection, plan: Plan, edit delivery: D
 
 // Returns none if an answer that's owed may be ready first, as when another client fills a gap.
 fn read_line_or_answer(edit connection: listener.Connection, client: ClientId) -> List<u8>? {
+  // The lookout catches up after each wait that times out, before the next one.
+  claim before listener.Connection.wait_for_more_input_or(_, _, _, _) {
+    after listener.Connection.wait_for_more_input_or returned :timed_out { Lookout.catch_up called }
+  }
+
   if not Lookout.is_owed(client) {
     connection.mark_idle()  // A shutdown doesn't wait for a connection that is between requests.
     return wire.read_line(edit connection)
