@@ -1,22 +1,19 @@
 # Phone call pricing
-A TCP server that prices phone call records. Clients send records without waiting for replies. Each
-family's are priced in the order of their numbers, since its lines share included minutes, and other
-families' records overtake any that wait on a gap. Every answer is on disk before it's sent. It
-also issues each family's monthly invoice.
+This TCP server prices a telecom's phone call records, and issues each family's monthly invoice.
+Clients send records without waiting for replies. A family's lines share its included minutes, so
+its records are priced in the order of their numbers. A record that comes early waits for the gap
+before it to be filled, while other families' records overtake it. Every answer is on disk before
+it's sent.
+
+## Running it
+Build the server, and start it with the example plan. It keeps its store in the folder `data`.
 
     stet build
     tmp/main --listen 127.0.0.1:7000 --plan plan.json --data data
 
-That first start makes an empty store. **Start it with `DATA_THERE=1` from then on:**
+Then, in bash in another terminal, send it two records the wrong way round:
 
-    DATA_THERE=1 tmp/main --listen 127.0.0.1:7000 --plan plan.json --data data
-
-It then refuses a `--data` that has no store, and exits with 2. Without that, a mistyped `--data`
-starts another empty store, and families' invoices come to nothing.
-
-Now send it two records, the wrong way round:
-
-    exec 3<> /dev/tcp/127.0.0.1/7000    # in bash
+    exec 3<> /dev/tcp/127.0.0.1/7000
     echo '{"family":"smith","number":2,"line":"447700900002","dialed":"442079460000","start":"2027-01-08T17:59:00Z","seconds":95}' >&3
     head -n 1 <&3
     echo '{"family":"smith","number":1,"line":"447700900001","dialed":"447700900123","start":"2027-01-08T12:00:00Z","seconds":90}' >&3
@@ -34,13 +31,36 @@ SIGTERM or Ctrl-C stops the server, which then prints a count of the records tha
 and a `still_waiting` line for each. They go on waiting after a restart. It takes records and
 requests for about three more seconds first, and a client has to send again any that got no reply.
 
+The first start made an empty store. **Start it with `DATA_THERE=1` from then on:**
+
+    DATA_THERE=1 tmp/main --listen 127.0.0.1:7000 --plan plan.json --data data
+
+It then refuses a `--data` that has no store. Without that, a mistyped `--data` starts another empty
+store, and families' invoices come to nothing.
+
 There's no sign-in and no TLS, so listen only where the records department alone can connect.
+
+| Exit code | Meaning |
+|-|-|
+| 0 | It stopped gracefully. |
+| 1 | It failed for a reason that isn't listed here, such as a port that's in use. |
+| 2 | A flag or the plan is invalid, `DATA_THERE=1` found no store, or this build can't open the data. |
+| 3 | Another server is using the data. |
+| 4 | The data is damaged. |
+| 101, 102 | It crashed because of a bug (101), or ran out of memory (102). |
+| 143 | A shutdown interrupted a write to the disk. |
 
 ## The plan
 [plan.json](plan.json) is an example, and the file is read once, at startup. It has the time zone,
 the peak hours, the destinations and the families. Rates are for a minute, with up to four places.
 Increments are in seconds, so with `first` 30 and `next` 6, a call of 31 seconds is billed as 36.
-Only a destination that `is_included` uses included minutes.
+Only a destination that `is_included` uses included minutes. No prefix, family or line may be listed
+twice.
+
+**Changing a family's minutes reaches past months too.** Each new answer or invoice goes by the plan
+that's loaded at the time, so every month has the new minutes, less those that it has used. That
+changes what a late record gets, and what last month has left to roll over. Saved answers and
+invoices stay as they are.
 
 **Don't rename a family, or give an old name to a new customer.** A family is known only by its
 name. A renamed one is a new family, which starts from record 1 with new minutes, and a call that's
@@ -85,9 +105,10 @@ while they're backed up.
 If a record is lost for good, fill its gap with a call of 0 seconds.
 
 ## Invoices
-A line that has `ask`, and isn't a valid record, is a request:
+A line that has `ask`, and isn't a valid record, is a request. On the connection above, send:
 
-    {"ask":"invoice","family":"smith","month":"2027-01"}
+    echo '{"ask":"invoice","family":"smith","month":"2027-01"}' >&3
+    head -n 1 <&3
 
 That issues the family's invoice for the month. It covers each answered record that no invoice has
 covered yet, and whose month is that one or earlier, so a late record goes on the next one. It's on
@@ -121,112 +142,50 @@ Data from before there were invoices opens as it is, with all of its answers yet
 one is issued, an older build refuses it.
 
 ## What's proved
-Each new answer or invoice goes by the plan that's loaded at the time, even for past months. So
-changing a family's minutes also changes what last month has left to roll over.
+- **Bills.** A call is priced by the plan's longest matching prefix, and billed for whole increments
+  that it reached into. Its items cover each second once, in the band that the local clock gave it,
+  and add up to its totals. Included minutes pay for as much of an `is_included` call as they can.
+- **Order.** Under one plan, a family's answers are those of pricing its accepted records in
+  sequence, whatever their order, their repeats and other families' records. No answer ever changes.
+- **Records.** One that's accepted is never lost or replaced, and has its answer as soon as its
+  family's earlier ones are there. One is refused only for a true reason. A repeat or a refusal
+  changes nothing.
+- **Minutes.** Those that a family has used are the ones on its bills, and no call takes more than
+  are left. A call uses what rolls over from the month before, then its own month's, and no others.
+- **Invoices.** Each field is as the table above says, no record is on two invoices, and an issued
+  one never changes. What they've asked for, plus what's carried forward, is exactly the charges that
+  they cover. No request changes what a call costs, and a draft changes nothing.
+- **Answers that are owed.** A connection collects those that are ready, up to the number that it
+  asks for, in each family's order and as often as they're owed. The rest stay owed, whatever other
+  clients do. A look for ready answers misses none in the state that it's given, and one follows each
+  saved change before that change's replies are sent.
+- **Shutdowns.** The list that a shutdown takes from the store has every waiting record once.
 
-**The plan**
-- A plan that loads has just the time zone, peak hours, destinations and families that were read
-  from its file. A number's destination is the one there with the longest prefix that matches.
+The proofs don't rule out a panic, which saves nothing of its change. They trust the time zones'
+rules, the store's tables and its report of what changed. They assume that the saved data is
+consistent, which is proved of a new store and after every change, but isn't checked at startup.
+The main rules on answers, minutes and invoices are also checked as each change is saved.
 
-**One call's bill**
-- A call is billed for whole increments, and for none that it didn't reach into.
-- The items cover every second of the call once, each in the band that the plan's local clock gave
-  that second, also when the clocks change. A call is split only where the band changes.
-- The items add up to the bill's totals. Each one's paid seconds cost its band's rate, rounded down
-  to 0.0001.
-- If the destination `is_included`, the minutes pay for as much of the call as they can, from its
-  start, and a call that they cover is free. Any other call uses none.
-
-**Each batch of records that a connection saves**
-- A call is priced for its destination, with the minutes that its family's lower-numbered records
-  left. Its month is the one in which it began, by the plan's clock. It's unrated only if no prefix
-  matches.
-- Under one plan, a family's answers depend only on which of its records were accepted. Their order,
-  their repeats and other families' records make no difference.
-- The minutes that a family has used are the ones on its bills. No call takes more of a month's
-  minutes than are left.
-- A record that's accepted is saved, and is never lost or replaced. It has its answer as soon as
-  its family's earlier records are all there, and until then it waits. None waits beyond a quota.
-- A record is refused only for a reason that's true, and never if the same one was saved before.
-  One that's sent again, or refused, changes nothing. For `too_many_waiting`, it's proved that a
-  quota was full, but not how large the quotas are.
-- No answer ever changes, and a family with no record in the batch isn't touched.
-
-**Rollover**
-- A call first uses what the month before left, if that month rolls over, and then its own month's
-  minutes. It uses no other month's. A bill's `allowance_left` is what's then left of both.
-- Minutes don't pile up. Under one plan, the calls in any run of months get no more than those
-  months' minutes and one more month's.
-- A family that has never had `rollover_from` has just each month's own minutes, less those on that
-  month's bills, in its answers and its invoices.
-
-**Invoices**
-- An invoice or a draft covers just the family's answered records that are on no invoice, and whose
-  month is that one or earlier. Each of its fields is as the table above says. No record is on two
-  invoices.
-- What a family's invoices have asked for, plus what's now carried forward, is exactly the sum of
-  the charges on the bills that they cover. Less than 0.01 is carried forward.
-- An issued invoice never changes, and any later request for its month gets it. One is issued only
-  when it's asked for, and is saved in the same change. A draft or a refusal changes nothing.
-- No request changes a record, an answer, a turn or the minutes that were used.
-- A request is refused just when its family isn't in the plan, and has no record or invoice.
-
-**Who is told what**
-- When a connection collects answers to send, it gets every one that's ready, up to the number that
-  it asked for, and each family's in order. Each comes with the number of times that it's owed. The
-  rest stay owed, and each is on its `still_waiting` list once. Sending them is only tested.
-- Its check for ready answers never misses one that was ready when the server last looked at the
-  store. That it looks again after each change is only tested.
-- Nothing that one connection sends or collects, and not its end, changes what another is owed.
-- The list that a shutdown takes from the store has every waiting record once, and no other.
-
-### Where the proofs stop
-They don't rule out a panic, which saves nothing of its change, and they say nothing about speed.
-They trust the time zones' rules, the store's tables, and the store's report of which families have
-new answers. Those about batches and invoices assume that the saved data is consistent. That's
-proved of a new store and after every change, but it isn't checked of the files at startup.
-
-Six rules are also checked on every change, and nothing is saved if one is broken: an answer never
-changes, it's made only in its turn, a waiting record stays until it's answered, an invoice never
-changes, the minutes used equal those on the bills, and what's charged but isn't asked for is
-carried forward. It's proved that the first four checks never fail. The last two rules are proved as
-they're stated above, but not in the form that's checked.
-
-### What's only tested
-- Reading JSON (the plan's, a record's or a request's) and writing replies. That a good plan loads,
-  and that one which lists a prefix, a family or a line twice doesn't, nor one with a bad
-  `rollover_from`.
-- That a connection submits the records that it read, counts an answer as owed for each one that's
-  accepted, wakes when one is ready, and sends what it collects.
-- That a slow reader gets all its replies while others are busy (slow/slow_reader.py). The compiler
-  lets only src/latest.stet get a version of the store, and that lends none to code that can wait
-  for a client.
-- That repeats take no memory, and cost a client neither its answers nor its list, even in a
-  shutdown (test/repeats.py, and slow/resending.py with millions).
-- That many connections take little more work than one (test/connections.py).
-- That a shutdown prints its list.
-- That requests take effect in their place among the records, and that each gets, in order, the
-  invoice, draft or refusal that was worked out for it.
-- That other clients are priced during a run of 100,000 requests, and that history doesn't slow one.
-- That a shutdown takes what was sent before it, and accounts for it to clients that go on sending.
-- That 100,000 waiting records don't slow the others down, and that the largest bills can be saved.
-- That a client hears only of what's on disk, and that it survives a crash or a failing disk.
-- The limits on a line, the time limits for a line and a silent client, and the quota of 10,000.
-
-A plain model, which prices one second at a time, is compared with every field of the answers and
-invoices, on generated plans in four time zones, with and without rollover. It's also compared with
-all that three clients and the operator hear, through repeats, conflicts, hang-ups, power failures
-and changes of plan.
+## What's only tested
+- Tests check the reading of JSON and the writing of replies, the limits on a line and on time, and
+  the quota of 10,000 waiting records.
+- They check that a connection submits what it read, is woken for its answers, and sends its replies
+  in the right order, even if its client reads slowly or another has stopped reading.
+- They check that a client hears only of what's on disk, through crashes and a failing disk, and that
+  a shutdown accounts for what it took, to each client and to the operator.
+- They check that repeats take no memory, and that backlogs, long runs of requests and many
+  connections don't hold other work up.
+- A plain model, which prices one second at a time, is compared with every field of the answers and
+  invoices, on generated plans and through hang-ups, power failures and changes of plan.
 
 Nothing tests the quota of a million at its real size, the 32 MB that a client may send ahead,
-dropping a client that reads nothing for a minute, or `closing` because the server is `busy`. Opening
-data from a build without invoices, or without rollover, was tried only by hand.
+`closing` with `busy`, or the exit codes other than 0, 2 and 3. Opening an older build's data was
+tried only by hand.
 
-The scripts in slow/ take minutes, so `stet test` leaves them out. Run each by hand, after
-`stet build`.
+`stet prove` checks the proofs, and `stet test --scripts` runs the tests. The scripts in slow/ take
+minutes, so run those by hand, after `stet build`.
 
+## Speed
 On four cores that it shared with its clients, the server priced 500,000 shuffled records in 11
-seconds from one connection, 15 from 50 and 21 from 1,000 (slow/many_connections.py times the last
-two). It issued 100,000 invoices of one call each in 3 seconds (test/invoices.py). Timed by hand
-against the build before rollover, one client's records took up to a tenth longer, or a fifth for
-families whose minutes roll over.
+seconds from one connection, 15 from 50 and 21 from 1,000. It issued 100,000 invoices of one call
+each in 3 seconds.
